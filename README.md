@@ -1,0 +1,3 @@
+# Gold on the Wind
+
+A game for the browser, written in Stet. SPEC.md describes it.
