@@ -1,0 +1,90 @@
+// One load of gravel, from the first toss to the assay.
+import ./assay { PostedPurity, Verdict }
+import ./field { Blanket, Place, place_at }
+import ./flight { Aim, Luck, WindSpeed, landing }
+import ./grains { Grain }
+
+pub const tosses_per_load = 8
+
+// A grain, and where it lies.
+pub data Resting { grain: Grain, x: Int }
+
+pub data Assay { blanket: Blanket, verdict: Verdict }
+
+// Other files can't write these fields, so no handler can break the claims.
+pub type Round {
+  pub readonly load: List<Grain>,
+  pub readonly posted: PostedPurity,
+  pub readonly ground: List<Resting>,
+  pub readonly tosses_made: Int where 0 <= it <= tosses_per_load = 0,
+  pub readonly assay: Assay? = none,
+}
+  // Every grain of the starting load is somewhere, with the mineral and the size that it began
+  // with.
+  claim @ground.size == @load.size
+  claim every i in 0..@load.size { @ground[i].grain == @load[i] }
+  // Nothing is assayed until eight tosses have been made.
+  claim @assay is none or @tosses_made == 8
+
+// The load starts in a heap in the middle of the first blanket.
+pub fn Round.new(load: [Grain], posted: PostedPurity) -> Round {
+  claim result.load == load and result.posted == posted and result.tosses_made == 0
+  claim every resting in result.ground { place_at(resting.x) == :blanket(1) }
+
+  ground = List.filled_by(load.size, i => Resting {
+    grain: load[i],
+    x: field.row_start + 35 + i * 7 % 41 + i * 18 % 43,
+  })
+
+  Round { load, posted, ground }
+}
+
+pub fn grains_at(ground: [Resting], place: Place) -> List<Grain> {
+  ground.filter(resting => place_at(resting.x) == place).map(resting => resting.grain)
+}
+
+pub fn Round.has_grains_on(self, blanket: Blanket) -> Bool {
+  @ground.any(resting => place_at(resting.x) == :blanket(blanket))
+}
+
+// Throws all that's on a blanket, with a Luck for each grain of the load. Returns false if it
+// can't.
+pub fn Round.toss(edit self, blanket: Blanket, aim: Aim, wind: WindSpeed, lucks: [Luck]) -> Bool {
+  require lucks.size == @load.size
+  claim result == (old @tosses_made < 8 and old @has_grains_on(blanket))
+  claim if not result { identical(self, old self) }
+  claim if result { @tosses_made == old @tosses_made + 1 }
+  claim @load == old @load and @posted == old @posted and @assay == old @assay
+
+  // Each grain on that blanket lands where the wind takes it, and no other grain stirs.
+  claim every i, before in old @ground {
+    is_thrown = result and place_at(before.x) == :blanket(blanket)
+    @ground[i].x == if is_thrown { landing(before.grain, aim, wind, lucks[i]) } else { before.x }
+  }
+
+  if @tosses_made == tosses_per_load or not @has_grains_on(blanket) { return false }
+  for i, edit resting in @ground {
+    if place_at(resting.x) == :blanket(blanket) {
+      resting.x = landing(resting.grain, aim, wind, lucks[i])
+    }
+  }
+
+  @tosses_made += 1
+  true
+}
+
+// Returns false if there are tosses still to make, or if a blanket has gone already.
+pub fn Round.send_to_assayer(edit self, blanket: Blanket) -> Bool {
+  claim result == (old @tosses_made == 8 and old @assay is none)
+  claim identical(self, Round { ..old self, assay: @assay })
+  claim if not result { @assay == old @assay }
+  claim if result {
+    @assay
+      == Assay { blanket, verdict: assay.judge(grains_at(@ground, :blanket(blanket)), @posted) }
+  }
+
+  if @tosses_made < tosses_per_load or @assay is not none { return false }
+  verdict = assay.judge(grains_at(@ground, :blanket(blanket)), @posted)
+  @assay = Assay { blanket, verdict }
+  true
+}
