@@ -20,26 +20,26 @@ pub data Aim { stand: Stand, height: Height }
 // What chance does to one grain in one toss.
 pub data Luck {
   // How much wind it catches as it spins, in percent of the usual.
-  tumble: Int where 70 <= it <= 130 = 100,
+  tumble: Int where 50 <= it <= 150 = 100,
   // How far to one side it leaves the shovel, in centimeters.
-  scatter: Int where -50 <= it <= 50 = 0,
+  scatter: Int where -60 <= it <= 60 = 0,
 }
 
 // Each part is the sum of two dice, so that middling luck is the likeliest.
 pub fn Luck.draw(edit rng: Rng) -> Luck {
-  Luck { tumble: 70 + rng.below(31) + rng.below(31), scatter: rng.below(51) - rng.below(51) }
+  Luck { tumble: 50 + rng.below(51) + rng.below(51), scatter: rng.below(61) - rng.below(61) }
 }
 
 // A grain's weight for each unit of the area that the wind pushes on. It's all that the wind can
 // tell about a grain.
 pub fn heft(grain: Grain) -> Int { grain.mineral.density * grain.size }
 
-// How far the wind carries a grain, in centimeters. The 40 keeps the finest dust from going on for
-// ever, and the 20 fits an ordinary toss to the row of blankets.
+// How far the wind carries a grain, in centimeters. The 150 keeps the finest dust from going on for
+// ever, and the 12 fits an ordinary toss to the row of blankets.
 pub fn drift(grain: Grain, height: Height, wind: WindSpeed, luck: Luck) -> Int {
   claim result >= 0
 
-  wind * height * luck.tumble / (20 * (heft(grain) + 40))
+  wind * height * luck.tumble / (12 * (heft(grain) + 150))
 }
 
 pub fn landing(grain: Grain, aim: Aim, wind: WindSpeed, luck: Luck) -> Int {

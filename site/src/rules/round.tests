@@ -8,9 +8,9 @@ fn toss(edit round: Round, blanket: Blanket, stand: flight.Stand = 100) -> Bool 
 
 test "a toss sorts the load along the row, and blows the finest away" {
   var round = Round([fine_dust, gold, pyrite], 90)
-  expect toss(edit round, 1)
-  expect grains_at(round.ground, :blanket(1)) == [gold]
-  expect grains_at(round.ground, :blanket(3)) == [pyrite]
+  expect toss(edit round, 1, stand: 400)
+  expect grains_at(round.ground, :blanket(3)) == [gold]
+  expect grains_at(round.ground, :blanket(5)) == [pyrite]
   expect grains_at(round.ground, :desert) == [fine_dust]
 }
 
