@@ -1,0 +1,30 @@
+fn lying(mineral: grains.Mineral, size: grains.GrainSize, blanket: Blanket) -> Resting {
+  Resting { grain: Grain { mineral, size }, x: field.left_edge(blanket) }
+}
+
+// Blanket 2 has $15 of clean gold, and blanket 3 has $51 of gold under 625 milligrams of pyrite.
+const ground = [lying(:gold, 20, 2), lying(:gold, 30, 3), lying(:pyrite, 50, 3), lying(:dust, 9, 6)]
+
+test "each blanket is tallied by itself" {
+  tallies = of_each_blanket(ground, 70)
+  expect tallies.map(tally => tally.purity) == [0, 100, 45, 0, 0, 0]
+  expect tallies.map(tally => tally.worth) == [0, 15, 51, 0, 0, 0]
+}
+
+test "the best blanket that would pass is spared until the assay" {
+  expect suggest(of_each_blanket(ground, 70), true) == 3
+  expect suggest(of_each_blanket(ground, 70), false) == 2
+  expect suggest(of_each_blanket(ground, 45), true) == 2
+  expect suggest(of_each_blanket(ground, 45), false) == 3
+}
+
+test "an empty blanket is never suggested" {
+  expect suggest(of_each_blanket(ground[..1], 70), true) == 2
+  expect suggest(of_each_blanket([], 70), true) is none
+}
+
+test "pyrite passes for gold only in the dark, and a grain in the air isn't seen" {
+  aloft = [true, false, false, false]
+  expect in_sight(ground, aloft, :flat).map(seen => seen.grain.mineral) == [:gold, :pyrite, :dust]
+  expect in_sight(ground, aloft, :wash).map(seen => seen.grain.mineral) == [:gold, :gold, :dust]
+}
