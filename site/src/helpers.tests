@@ -1,0 +1,26 @@
+// Steps and readings that the page's tests share.
+import test_tabs { BrowserTab, css, open_tab, wait }
+
+pub fn open_game() -> BrowserTab {
+  tab = open_tab("/")
+  tab.set_frame_rate(4)
+  tab
+}
+
+pub fn aim(tab: BrowserTab, stand: Int, height: Int) {
+  tab.type("Where to stand", "{stand}")
+  tab.type("How high", "{height}")
+}
+
+// Tosses the chosen blanket, and waits for it to land.
+pub fn toss(tab: BrowserTab) {
+  tab.click(css(".go"))
+  while tab.is_visible("In the air…") { wait(500ms) }
+}
+
+// The digits of each match, so that "$1,223 in gold" reads as 1223.
+pub fn numbers(tab: BrowserTab, selector: Str) -> List<Int> {
+  tab.texts(css(selector)).map(text => {
+    text.bytes.filter(byte => byte.is_digit()).utf8_lossy().to_int() else panic("no number")
+  })
+}

@@ -1,0 +1,66 @@
+/* The columns match rules/field.stet, which puts each card under its blanket. */
+.cards {
+  display: grid;
+  grid-template-columns: minmax(0, 220fr) repeat(6, minmax(0, 150fr)) minmax(0, 80fr);
+  padding-top: 0.6rem;
+  font-variant-numeric: tabular-nums;
+}
+
+.blanket {
+  display: grid;
+  grid-template: "name count" 1.2rem "purity purity" 2rem "makeup makeup" 1rem "worth pass" 1.3rem / 1fr auto;
+  align-items: center;
+  gap: 0;
+  width: auto;
+  margin: 0 4px;
+  padding: 0.45rem 0.55rem;
+  border-top: 4px solid var(--cloth);
+  border-radius: 4px 4px 10px 10px;
+  background: #2c201a;
+  font-size: 0.78rem;
+  text-align: left;
+  white-space: nowrap;
+  opacity: 1;
+  transition: background-color 0.15s, box-shadow 0.15s, opacity 0.15s;
+}
+
+.blanket-1 { --cloth: #b8493c }
+.blanket-2 { --cloth: #2f9490 }
+.blanket-3 { --cloth: #5667c0 }
+.blanket-4 { --cloth: #a24f8c }
+.blanket-5 { --cloth: #569150 }
+.blanket-6 { --cloth: #b06a33 }
+
+.blanket:not(:has(.purity)) { opacity: 0.5 }
+.blanket:enabled:hover { background: #3b2b21 }
+.blanket[aria-pressed="true"] { background: #43301f; box-shadow: 0 0 0 2px var(--paper) }
+
+.name { grid-area: name; font-weight: 600 }
+.count { grid-area: count; color: var(--faded); font-size: 0.72rem }
+.purity { grid-area: purity; font: 700 1.5rem/1 var(--font-heading) }
+.purity small { color: var(--faded); font: 0.78rem var(--font-sans) }
+.worth { grid-area: worth; color: var(--gold) }
+.pass { grid-area: pass; color: var(--good); font-size: 0.7rem; font-weight: 600 }
+.passes .purity { color: var(--good) }
+
+.makeup { grid-area: makeup; position: relative; display: flex; height: var(--bar-height, 8px) }
+.share-gold { background: var(--gold) }
+.share-pyrite { background: var(--pyrite) }
+.share-dust { background: var(--dust) }
+.mark { position: absolute; inset-block: -3px; width: 2px; background: white; box-shadow: 0 0 0 1px var(--night) }
+
+.desert { display: flex; flex-direction: column; justify-content: center; padding: 0 1.25rem; font-size: 0.82rem }
+.desert .count { font-size: inherit }
+
+.ledger { margin: 0; color: var(--faded); font-size: 0.78rem; font-variant-numeric: tabular-nums }
+
+@media (max-width: 1180px) {
+  .cards { grid-template-columns: repeat(6, minmax(0, 1fr)); row-gap: 8px; padding-inline: 6px }
+  .blanket { grid-template: "name name" 1.1rem "count pass" 1rem "purity purity" 1.6rem "makeup makeup" 0.9rem "worth worth" 1.1rem / 1fr auto; padding-block: 0.3rem }
+  .purity { font-size: 1.1rem }
+  .desert { grid-column: 1 / -1; order: 1; flex-direction: row; gap: 0.75rem; padding: 0 }
+}
+
+@media (max-width: 720px) {
+  .cards { grid-template-columns: repeat(3, minmax(0, 1fr)) }
+}

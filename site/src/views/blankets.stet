@@ -1,0 +1,66 @@
+// A card under each blanket that tells what's on it, and one for the desert.
+import ../game
+import ../rules/assay
+import ../rules/grains { Grain, Mineral, total_weight, weight_of }
+import ../rules/tally as tallies { Tally }
+
+// In the dark the figures count pyrite as gold, so they're only the most that could be true.
+live hedge = if game.digging.is_dark() { "≤ " } else { "" }
+
+pub view Cards() {
+  <section class="cards" aria-label="The blankets">
+    <div class="desert">
+      <span class="name">"Lost to the desert"</span>
+      <span class="count">{game.lost.size.with_noun("grain", "grains")}</span>
+      <span class="worth">"{@hedge}${assay.worth(game.lost).with_commas()} in gold"</span>
+    </div>
+    for tally in game.tallies { <Card tally={tally}/> }
+  </section>
+}
+
+view Card(tally: Tally) {
+  live is_pure_enough = tally.would_pass and not game.digging.is_dark()
+
+  <button
+    class="plain blanket blanket-{tally.blanket}"
+    class.passes={@is_pure_enough}
+    aria-pressed={game.chosen == tally.blanket and game.phase is not :flying | :bust}
+    disabled={tally.grains.is_empty() or not game.can_choose}
+    on.click={game.choose(tally.blanket)}
+  >
+    <span class="name">"Blanket {tally.blanket}"</span>
+    <span class="count">{tally.grains.size.with_noun("grain", "grains")}</span>
+    if not tally.grains.is_empty() {
+      <strong class="purity">"{@hedge}{tally.purity}% " <small>"pure"</small></strong>
+      <Makeup sample={tally.grains}/>
+      <span class="worth">"{@hedge}${tally.worth.with_commas()} in gold"</span>
+      if @is_pure_enough { <span class="pass">"Passes"</span> }
+    }
+  </button>
+}
+
+// A bar of each mineral's share of the weight, with a mark that the gold has to reach.
+pub view Makeup(sample: List<Grain>) {
+  live total = F64(max(total_weight(sample), 1))
+
+  <span class="makeup" aria-hidden="true">
+    for mineral in Mineral.all {
+      <span
+        class="share-{mineral.name}"
+        style.width="{100.0 * F64(weight_of(sample, mineral)) / @total}%"
+      ></span>
+    }
+    <span class="mark" style.left="{game.round.posted}%"></span>
+  </span>
+}
+
+// Each figure is counted by itself, so that the player can see that they add up.
+pub view Ledger() {
+  live on_blankets = game.tallies.sum(tally => tally.grains.size)
+
+  <p class="ledger">
+    "{@on_blankets} on blankets + "
+    if game.shower is some(shower) { "{shower.aloft_count()} in the air + " }
+    "{game.lost.size} lost = {game.round.load.size} grains"
+  </p>
+}

@@ -1,0 +1,25 @@
+.controls {
+  display: grid;
+  grid-template-columns: 1fr minmax(0, 15rem) minmax(0, 10rem) 15rem;
+  align-items: center;
+  gap: 0.5rem 2rem;
+  padding: 0.7rem 1.25rem 0.3rem;
+}
+
+label { gap: 0; color: var(--faded); font-size: 0.78rem }
+input { width: 100% }
+
+.go { min-height: 2.9rem; background: var(--gold); color: var(--night); font: 700 1.1rem var(--font-heading) }
+.go:hover { background: #ffdb70 }
+.go[aria-disabled="true"] { opacity: 0.45 }
+
+.tosses { display: grid; gap: 0.3rem; font: 700 1.05rem var(--font-heading) }
+.pips { display: flex; gap: 5px }
+.pip { width: 13px; height: 15px; border-radius: 2px 2px 7px 7px; background: var(--paper); transition: opacity 0.4s }
+.spent { opacity: 0.15 }
+
+@media (max-width: 720px) {
+  .controls { grid-template-columns: 1fr 1fr; column-gap: 1rem; padding-inline: 10px }
+  .go { padding-inline: 0.25rem; font-size: 1rem }
+  label { order: 1 }
+}

@@ -1,0 +1,49 @@
+// The bar for aiming and tossing.
+import ../game
+import ../rules/flight
+import ../rules/round { tosses_per_load }
+
+pub view Controls() {
+  <section class="controls" aria-label="The shovel">
+    <TossesLeft/>
+    <label>
+      "Where to stand"
+      <input
+        type="range"
+        min={flight.min_stand}
+        max={flight.max_stand}
+        step="5"
+        disabled={game.phase != :aiming}
+        value={Int(game.aim.stand)}
+        on.input={game.take_aim(value, game.aim.height)}
+      />
+    </label>
+    <label>
+      "How high"
+      <input
+        type="range"
+        min={flight.min_height}
+        max={flight.max_height}
+        step="5"
+        disabled={game.phase != :aiming}
+        value={Int(game.aim.height)}
+        on.input={game.take_aim(game.aim.stand, value)}
+      />
+    </label>
+    // This isn't disabled during a toss, since it would lose the keyboard's focus.
+    <button class="primary go" aria-disabled={game.phase != :aiming} on.click={game.toss()}>
+      if game.phase == :flying { "In the air…" } else { "Toss blanket {game.chosen}" }
+    </button>
+  </section>
+}
+
+view TossesLeft() {
+  <div class="tosses">
+    "{game.tosses_left.with_noun("toss", "tosses")} left"
+    <span class="pips" aria-hidden="true">
+      for i in 0..tosses_per_load {
+        <span class="pip" class.spent={i >= game.tosses_left}></span>
+      }
+    </span>
+  </div>
+}
