@@ -1,0 +1,47 @@
+import test_tabs { BrowserTab, css }
+import ../helpers { aim, open_game, toss }
+import ../picture/frame { Frame }
+
+with test_tabs
+
+const action = css("#action")
+
+// At this width, a pixel of the page is a centimeter of the camp.
+fn open_stage() -> (BrowserTab, Frame) {
+  tab = open_game()
+  tab.resize(1200, 800)
+  test_tabs.wait(500ms)
+  size = tab.bounding_box(action)
+  (tab, Frame.fitting(size.width, size.height))
+}
+
+// How many of 30 points across the middle of a blanket show gold, and how many show any grain.
+fn sample(tab: BrowserTab, frame: Frame, blanket: Int) -> (Int, Int) {
+  var gold = 0, covered = 0
+  for i in 0..30 {
+    x = F64(70 + 150 * blanket + 15 + 4 * i)
+    color = tab.color_at(action, x, frame.row_top() + frame.row_depth() / 2.0)
+    if color.a > 100 { covered += 1 }
+    if color.a > 100 and color.r - color.b > 130 { gold += 1 }
+  }
+
+  (gold, covered)
+}
+
+test "the grains are drawn on the blanket that holds them" {
+  set_time_limit(120s)
+  (tab, frame) = open_stage()
+  expect sample(tab, frame, 1).1 > 10 and sample(tab, frame, 4).1 == 0
+  aim(tab, 690, 50)
+  toss(tab)
+  expect sample(tab, frame, 1).1 == 0 and sample(tab, frame, 4).1 > 10
+}
+
+test "after a high toss, gold is drawn upwind and none is drawn among the dust" {
+  set_time_limit(120s)
+  (tab, frame) = open_stage()
+  toss(tab)
+  expect sample(tab, frame, 2).0 > 0
+  (gold, covered) = sample(tab, frame, 5)
+  expect gold == 0 and covered > 0
+}
