@@ -14,7 +14,7 @@
   --font-sans: "Avenir Next", "Segoe UI", Roboto, "Liberation Sans", sans-serif;
 }
 
-body { background: var(--night); color: var(--paper) }
+body, .game { background: var(--night); color: var(--paper) }
 
 .game { display: flex; flex-direction: column; max-width: 105rem; min-height: 100dvh; margin: 0 auto }
 .game > footer { display: flex; flex-wrap: wrap; justify-content: space-between; gap: 0.25rem 1rem; padding: 0.3rem 1.25rem 0.6rem }

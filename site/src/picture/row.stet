@@ -50,8 +50,14 @@ fn draw_blanket(pen: Pen, frame: Frame, blanket: Blanket) {
     line(pen, trim, 1.4, [(x, depth), (x + 4.0 * shapes.noise(i, blanket), depth + band)])
   }
 
-  shapes.oval(pen, cloths[blanket - 1], width / 2.0, depth + band * 0.4, band * 1.5, band * 1.5)
-  caption(pen, wool, band * 1.9, "{blanket}", width / 2.0, depth + band * 0.55)
+  draw_number(pen, frame, blanket, width / 2.0, depth, cloths[blanket - 1], wool)
+}
+
+fn draw_number(pen: Pen, frame: Frame, blanket: Blanket, x: F64, y: F64, disc: Str, ink: Str) {
+  shapes.placed(pen, x, y, frame.zoom(), () => {
+    shapes.oval(pen, disc, 0.0, 3.0, 11.0, 11.0)
+    caption(pen, ink, 14.0, "{blanket}", 0.0, 4.0)
+  })
 }
 
 fn draw_diamond(pen: Pen, color: Str, x: F64, y: F64, across: F64, down: F64) {
@@ -59,7 +65,9 @@ fn draw_diamond(pen: Pen, color: Str, x: F64, y: F64, across: F64, down: F64) {
 }
 
 pub fn outline(pen: Pen, frame: Frame, blanket: Blanket) {
-  pen.stroke_style = "#fffaf0"
-  pen.line_width = 3.0 * frame.zoom()
-  pen.stroke_rect(field.left_edge(blanket), frame.row_top(), width, frame.row_depth())
+  (left, top, depth) = (F64(field.left_edge(blanket)), frame.row_top(), frame.row_depth())
+  pen.stroke_style = wool
+  pen.line_width = 2.5 * frame.zoom()
+  pen.stroke_rect(left, top, width, depth)
+  draw_number(pen, frame, blanket, left + width / 2.0, top + depth, wool, cloths[blanket - 1])
 }

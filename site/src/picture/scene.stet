@@ -2,10 +2,22 @@
 import browser
 import ../game
 import ../rules/grains { Grain }
+import ../rules/wind
+import ./desert
 import ./frame as frames { Frame }
 import ./gravel
+import ./prospector { Pose }
 import ./row
 import ./shapes { Pen }
+
+// What moves in the picture but has no bearing on the game.
+type Motion { time: F64, walker_x: F64 }
+
+fn Motion.catch_up(edit self) {
+  seconds = game.time - @time
+  @time = game.time
+  @walker_x += (F64(game.aim.stand) - @walker_x) * (1.0 - (-12.0 * seconds).exp())
+}
 
 pub fn paint_backdrop(canvas: HTMLCanvasElement) {
   pen = canvas.get_context("2d") else return
@@ -16,15 +28,19 @@ pub fn paint_backdrop(canvas: HTMLCanvasElement) {
     if painted_for == (wide, high, game.digging) { continue }
     painted_for = (wide, high, game.digging)
     frame = prepare(pen)
+    desert.draw(pen, frame, game.digging)
     row.draw(pen, frame)
   }
 }
 
 pub fn paint_action(canvas: HTMLCanvasElement) {
   pen = canvas.get_context("2d") else return
+  var motion = Motion { time: game.time, walker_x: F64(game.aim.stand) }
   loop {
     _ = await Window.next_frame()
+    motion.catch_up()
     frame = prepare(pen)
+    draw_prospector(pen, frame, motion.walker_x)
     if game.can_choose { row.outline(pen, frame, game.chosen) }
     draw_gravel(pen, frame)
   }
@@ -49,6 +65,23 @@ fn prepare(pen: Pen) -> Frame {
   pen.set_transform(scale, 0, 0, scale, 0, 0)
   pen.clear_rect(0, 0, frames.width, frame.height)
   frame
+}
+
+fn draw_prospector(pen: Pen, frame: Frame, x: F64) {
+  haste = min((F64(game.aim.stand) - x).abs() / 12.0, 1.0)
+  toss_seconds = game.shower?.seconds
+  pose = Pose {
+    stride: (game.time * 18.0).sin() * haste,
+    flutter: (game.time * 11.0).sin(),
+    toss_seconds,
+    is_loaded: if toss_seconds is some(seconds) {
+      seconds < wind.windup_seconds
+    } else {
+      game.phase == :aiming
+    },
+  }
+
+  shapes.placed(pen, x, frame.path(), frame.zoom(), () => prospector.draw(pen, pose))
 }
 
 fn draw_gravel(pen: Pen, frame: Frame) {

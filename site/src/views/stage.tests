@@ -45,3 +45,14 @@ test "after a high toss, gold is drawn upwind and none is drawn among the dust" 
   (gold, covered) = sample(tab, frame, 5)
   expect gold == 0 and covered > 0
 }
+
+test "the prospector walks to where the toss is aimed" {
+  (tab, frame) = open_stage()
+  chest = frame.path() - 62.0 * frame.zoom()
+  behind = 36.0 * frame.zoom()
+  expect tab.color_at(action, 180.0 - behind, chest).a == 255
+  aim(tab, 700, 200)
+  test_tabs.wait(1s)
+  expect tab.color_at(action, 180.0 - behind, chest).a < 100
+  expect tab.color_at(action, 700.0 - behind, chest).a == 255
+}
