@@ -3,6 +3,7 @@ import random
 import ./rules/diggings { Digging }
 import ./rules/field { Blanket }
 import ./rules/flight { Aim, Luck }
+import ./rules/forecast
 import ./rules/round as rounds { Round, grains_at, tosses_per_load }
 import ./rules/shower as showers { Shower }
 import ./rules/tally
@@ -29,6 +30,8 @@ live seen = tally.in_sight(@round.ground, @aloft, @digging)
 pub live tallies = tally.of_each_blanket(@seen, @round.posted)
 pub live chosen_tally = @tallies[@chosen - 1]
 pub live lost = grains_at(@seen, :desert)
+live shovelful = grains_at(@round.ground, :blanket(@chosen))
+pub live mounds = forecast.mounds(@shovelful, @aim, @wind_speed, @digging)
 
 pub live phase: Phase = if @shower is not none {
   :flying

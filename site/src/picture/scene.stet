@@ -6,6 +6,7 @@ import ../rules/wind
 import ./desert
 import ./frame as frames { Frame }
 import ./gravel
+import ./guides
 import ./prospector { Pose }
 import ./row
 import ./shapes { Pen }
@@ -40,6 +41,11 @@ pub fn paint_action(canvas: HTMLCanvasElement) {
     _ = await Window.next_frame()
     motion.catch_up()
     frame = prepare(pen)
+    if game.phase == :aiming {
+      guides.draw_forecast(pen, frame, game.mounds)
+      guides.draw_handle(pen, frame, game.aim)
+    }
+
     draw_prospector(pen, frame, motion.walker_x)
     if game.can_choose { row.outline(pen, frame, game.chosen) }
     draw_gravel(pen, frame)

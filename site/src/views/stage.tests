@@ -1,4 +1,4 @@
-import test_tabs { BrowserTab, css }
+import test_tabs { BrowserTab, TestColor, css, wait }
 import ../helpers { aim, open_game, toss }
 import ../picture/frame { Frame }
 
@@ -10,10 +10,12 @@ const action = css("#action")
 fn open_stage() -> (BrowserTab, Frame) {
   tab = open_game()
   tab.resize(1200, 800)
-  test_tabs.wait(500ms)
+  wait(500ms)
   size = tab.bounding_box(action)
   (tab, Frame.fitting(size.width, size.height))
 }
+
+fn is_golden(color: TestColor) -> Bool { color.a > 100 and color.r - color.b > 130 }
 
 // How many of 30 points across the middle of a blanket show gold, and how many show any grain.
 fn sample(tab: BrowserTab, frame: Frame, blanket: Int) -> (Int, Int) {
@@ -22,7 +24,7 @@ fn sample(tab: BrowserTab, frame: Frame, blanket: Int) -> (Int, Int) {
     x = F64(70 + 150 * blanket + 15 + 4 * i)
     color = tab.color_at(action, x, frame.row_top() + frame.row_depth() / 2.0)
     if color.a > 100 { covered += 1 }
-    if color.a > 100 and color.r - color.b > 130 { gold += 1 }
+    if is_golden(color) { gold += 1 }
   }
 
   (gold, covered)
@@ -52,7 +54,17 @@ test "the prospector walks to where the toss is aimed" {
   behind = 36.0 * frame.zoom()
   expect tab.color_at(action, 180.0 - behind, chest).a == 255
   aim(tab, 700, 200)
-  test_tabs.wait(1s)
+  wait(1s)
   expect tab.color_at(action, 180.0 - behind, chest).a < 100
   expect tab.color_at(action, 700.0 - behind, chest).a == 255
+}
+
+// A middling grain of gold drifts about 270 centimeters in a toss 380 high.
+test "the forecast's gold is drawn where the gold would land, and follows the aim" {
+  (tab, frame) = open_stage()
+  expect is_golden(tab.color_at(action, 420.0, frame.row_top() - 10.0))
+  aim(tab, 680, 380)
+  wait(1s)
+  expect tab.color_at(action, 420.0, frame.row_top() - 10.0).a < 100
+  expect is_golden(tab.color_at(action, 920.0, frame.row_top() - 10.0))
 }

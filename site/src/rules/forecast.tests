@@ -1,0 +1,33 @@
+import random
+import ./grains { weight_of }
+import ./round { Round, grains_at }
+
+test "on each blanket, the forecast is within 3% of a mineral's weight of what real tosses average" {
+  aim = each(
+    Aim { stand: 180, height: 380 },
+    Aim { stand: 600, height: 120 },
+    Aim { stand: 500, height: 500 },
+  )
+  load = Digging.gulch.load()
+  var rng = random.new(7), rounds = List<Round>()
+  for _ in 0..40 {
+    var round = Round(load, 75)
+    expect round.toss(1, aim, 50, load.map(_ => Luck.draw(edit rng)))
+    rounds.push(round)
+  }
+
+  for mound in mounds(load, aim, 50, :gulch) {
+    for blanket in field.blankets {
+      first = field.left_edge(blanket) / strip_width
+      expected = mound.weights[first..first + field.blanket_width / strip_width].sum()
+      landed =
+        rounds.sum(round => weight_of(grains_at(round.ground, :blanket(blanket)), mound.mineral))
+      expect expected.is_near(F64(landed) / 40.0, 0.03 * F64(weight_of(load, mound.mineral)))
+    }
+  }
+}
+
+test "in the dark, the forecast doesn't give the pyrite away" {
+  found = mounds([Grain { mineral: :pyrite, size: 30 }], Aim { stand: 200, height: 200 }, 50, :wash)
+  expect found.map(mound => mound.weights.sum().round()) == [135_000.0, 0.0, 0.0]
+}
