@@ -1,5 +1,6 @@
 // Steps and readings that the page's tests share.
 import test_tabs { BrowserTab, css, open_tab, wait }
+import ./picture/frame { Frame }
 
 pub fn open_game() -> BrowserTab {
   tab = open_tab("/")
@@ -23,4 +24,15 @@ pub fn numbers(tab: BrowserTab, selector: Str) -> List<Int> {
   tab.texts(css(selector)).map(text => {
     text.bytes.filter(byte => byte.is_digit()).utf8_lossy().to_int() else panic("no number")
   })
+}
+
+pub const action = css("#action")
+
+// At this width, a pixel of the page is a centimeter of the camp.
+pub fn open_stage() -> (BrowserTab, Frame) {
+  tab = open_game()
+  tab.resize(1200, 800)
+  wait(500ms)
+  size = tab.bounding_box(action)
+  (tab, Frame.fitting(size.width, size.height))
 }

@@ -1,5 +1,7 @@
 // The picture of the camp.
 import browser
+import ../game
+import ../grip
 import ../picture/scene
 
 pub view Stage() {
@@ -13,6 +15,13 @@ pub view Stage() {
       id="action"
       role="img"
       aria-label="A prospector behind six blankets, with the wind blowing from the left"
+      class.aiming={game.phase == :aiming}
+      class.armed={grip.is_armed}
+      on.pointerdown={grip.press(event)}
+      on.pointermove={grip.drag(event)}
+      on.pointerup={grip.release(event)}
+      on.pointercancel={grip.cancel()}
+      on.contextmenu={event.prevent_default()}
       on.mount={await scene.paint_action(element)}
     ></canvas>
   </div>

@@ -1,19 +1,8 @@
-import test_tabs { BrowserTab, TestColor, css, wait }
-import ../helpers { aim, open_game, toss }
+import test_tabs { BrowserTab, TestColor, wait }
+import ../helpers { action, aim, open_stage, toss }
 import ../picture/frame { Frame }
 
 with test_tabs
-
-const action = css("#action")
-
-// At this width, a pixel of the page is a centimeter of the camp.
-fn open_stage() -> (BrowserTab, Frame) {
-  tab = open_game()
-  tab.resize(1200, 800)
-  wait(500ms)
-  size = tab.bounding_box(action)
-  (tab, Frame.fitting(size.width, size.height))
-}
 
 fn is_golden(color: TestColor) -> Bool { color.a > 100 and color.r - color.b > 130 }
 
