@@ -3,6 +3,7 @@ import browser
 import ../game
 import ../rules/grains { Grain }
 import ../rules/wind
+import ./breeze
 import ./desert
 import ./frame as frames { Frame }
 import ./gravel
@@ -12,11 +13,14 @@ import ./row
 import ./shapes { Pen }
 
 // What moves in the picture but has no bearing on the game.
-type Motion { time: F64, walker_x: F64 }
+type Motion { time: F64, walker_x: F64, wind_run: F64 = 0.0 }
+
+fn wind_now() -> F64 { game.digging.weather().speed_at(game.time) }
 
 fn Motion.catch_up(edit self) {
   seconds = game.time - @time
   @time = game.time
+  @wind_run += wind_now() * seconds
   @walker_x += (F64(game.aim.stand) - @walker_x) * (1.0 - (-12.0 * seconds).exp())
 }
 
@@ -41,6 +45,10 @@ pub fn paint_action(canvas: HTMLCanvasElement) {
     _ = await Window.next_frame()
     motion.catch_up()
     frame = prepare(pen)
+    if not Window.matches_media("(prefers-reduced-motion: reduce)") {
+      breeze.draw(pen, frame, motion.wind_run, wind_now())
+    }
+
     if game.phase == :aiming {
       guides.draw_forecast(pen, frame, game.mounds)
       guides.draw_handle(pen, frame, game.aim)

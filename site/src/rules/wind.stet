@@ -31,3 +31,12 @@ pub fn Weather.during_toss(self, time: F64, height: Height) -> WindSpeed {
 
   to_wind_speed(total / F64(samples))
 }
+
+pub type Trend = steady | rising | falling
+
+// The wind counts as steady if a toss would drift within a twentieth of its forecast.
+pub fn Weather.trend(self, time: F64, height: Height) -> Trend {
+  now = to_wind_speed(@speed_at(time))
+  change = @during_toss(time, height) - now
+  if change.abs() * 20 <= now { :steady } else if change > 0 { :rising } else { :falling }
+}

@@ -13,3 +13,9 @@ test "a toss meets the wind that's coming, and not the wind that's blowing" {
   expect to_wind_speed(gusty.speed_at(0.0)) == 50
   expect gusty.during_toss(0.0, 400) == 62
 }
+
+test "the trend compares a toss's wind with the wind now" {
+  expect gusty.trend(0.0, 400) == :rising
+  expect gusty.trend(2.5, 400) == :falling
+  expect Weather { usual: 5.0, gustiness: 0.05 }.trend(0.0, 400) == :steady
+}

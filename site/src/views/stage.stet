@@ -3,6 +3,7 @@ import browser
 import ../game
 import ../grip
 import ../picture/scene
+import ./gauge { WindGauge }
 
 pub view Stage() {
   <div class="stage">
@@ -24,5 +25,6 @@ pub view Stage() {
       on.contextmenu={event.prevent_default()}
       on.mount={await scene.paint_action(element)}
     ></canvas>
+    <WindGauge/>
   </div>
 }
