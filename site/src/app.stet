@@ -1,5 +1,7 @@
 // Gold on the Wind: sort gold from pyrite and dust by tossing gravel into a crosswind.
+import ./game
 import ./views/blankets { Cards, Ledger }
+import ./views/certificate { Certificate }
 import ./views/controls { Controls }
 import ./views/stage { Stage }
 
@@ -10,5 +12,6 @@ view Page() {
     <Cards/>
     <Controls/>
     <footer><Ledger/></footer>
+    if game.round.assay is some(report) { <Certificate report={report}/> }
   </main>
 }

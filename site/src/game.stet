@@ -47,6 +47,14 @@ pub live phase: Phase = if @shower is not none {
 
 pub live can_choose = @phase is :aiming | :choosing
 
+pub fn start(place: Digging) {
+  @digging = place
+  @round = Round(place.load(), place.posted)
+  @chosen = 1
+  @aim = first_aim
+  @shower = none
+}
+
 pub fn choose(blanket: Blanket) {
   if @can_choose and @round.has_grains_on(blanket) { @chosen = blanket }
 }
@@ -66,6 +74,16 @@ pub fn toss() {
   before = @round.ground
   if @round.toss(@chosen, @aim, @digging.weather().during_toss(@time, @aim.height), lucks) {
     @shower = Shower(before, @round.ground, @chosen, @aim, lucks)
+  }
+}
+
+// Does whatever comes next, which is what the big button offers.
+pub fn proceed() {
+  match @phase {
+    :aiming => toss()
+    :flying => return
+    :choosing => _ = @round.send_to_assayer(@chosen)
+    :assayed | :bust => start(@digging)
   }
 }
 

@@ -36,3 +36,13 @@ pub fn open_stage() -> (BrowserTab, Frame) {
   size = tab.bounding_box(action)
   (tab, Frame.fitting(size.width, size.height))
 }
+
+// One high toss leaves clean gold on blanket 1 and a mixture on 2. The rest only shift the waste.
+pub fn play_eight_tosses(tab: BrowserTab) {
+  toss(tab)
+  aim(tab, 820, 50)
+  for _ in 1..8 {
+    tab.click(css(".blanket-5"))
+    toss(tab)
+  }
+}

@@ -31,8 +31,13 @@ pub view Controls() {
       />
     </label>
     // This isn't disabled during a toss, since it would lose the keyboard's focus.
-    <button class="primary go" aria-disabled={game.phase != :aiming} on.click={game.toss()}>
-      if game.phase == :flying { "In the air…" } else { "Toss blanket {game.chosen}" }
+    <button class="primary go" aria-disabled={game.phase == :flying} on.click={game.proceed()}>
+      match game.phase {
+        :aiming => "Toss blanket {game.chosen}"
+        :flying => "In the air…"
+        :choosing => "Assay blanket {game.chosen}"
+        :assayed | :bust => "Dig a new load"
+      }
     </button>
   </section>
 }

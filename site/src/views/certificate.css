@@ -1,0 +1,46 @@
+.certificate {
+  --background: #f6e9cf;
+  --card: #f6e9cf;
+  --muted: #eddcb9;
+  --border: #cbb48c;
+  --bar-height: 14px;
+  width: min(30rem, 100vw - 1.5rem);
+  padding: 2rem;
+  border-radius: 4px;
+  outline: 4px double #8a6a44;
+  outline-offset: -14px;
+  background: var(--paper);
+  color: #38261a;
+  text-align: center;
+}
+
+h2 { margin: 0; outline: none; font-size: clamp(1.3rem, 6vw, 1.8rem) }
+p { margin: 0.7rem 0 0 }
+.origin { margin: 0.2rem 0 1rem; font: italic 0.95rem var(--font-heading) }
+.certificate :global(.makeup) { margin-top: 1.2rem; animation: weigh 0.9s ease-out }
+.rating { margin-top: 1.2rem; font-size: 1.9rem }
+
+.stamp {
+  width: fit-content;
+  margin: 1.4rem auto 1rem;
+  padding: 0.2rem 1.1rem;
+  border: 5px double;
+  border-radius: 8px;
+  color: #24683a;
+  font: 700 clamp(1.4rem, 7vw, 2.1rem) var(--font-heading);
+  rotate: -4deg;
+  animation: stamp 0.25s 0.9s ease-in backwards;
+}
+
+.rejected { color: #a8271c }
+.rating, .remark { animation: appear 0.4s 1.2s backwards }
+
+footer { display: flex; flex-wrap: wrap; justify-content: center; gap: 0.6rem; margin-top: 1.3rem }
+
+@keyframes weigh { from { clip-path: inset(-4px 100% -4px 0) } to { clip-path: inset(-4px 0) } }
+@keyframes stamp { from { scale: 2.2; opacity: 0 } }
+@keyframes appear { from { opacity: 0 } }
+
+@media (prefers-reduced-motion: reduce) {
+  .stamp { animation-name: appear }
+}

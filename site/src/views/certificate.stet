@@ -1,0 +1,76 @@
+// The assayer's report on the blanket that was sent, by what its grains really are.
+import fields
+import extra/data_table
+import widgets/dialog
+import ../game
+import ../rules/assay
+import ../rules/grains { Grain, Mineral, count_of, weight_of }
+import ../rules/round { Assay, grains_at }
+import ../rules/stars
+import ./blankets { Makeup }
+import ./rating { Stars }
+
+pub data Finding { mineral: Text, grains: Int, weight: Text }
+pub Finding is fields.Fields
+
+pub view Certificate(report: Assay) {
+  var is_open = true
+  live sample = grains_at(game.round.ground, :blanket(report.blanket))
+
+  if not @is_open { return }
+  <dialog.Dialog
+    class="light certificate"
+    aria-label="Certificate of assay"
+    on.close={@is_open = false}
+  >
+    // The focus starts here, so that a key which is still held doesn't press a button.
+    <h2 tabindex="-1" autofocus>"Certificate of Assay"</h2>
+    <p class="origin">"Blanket {report.blanket}, from {game.digging.title}"</p>
+    <Findings sample={@sample}/>
+    <Makeup sample={@sample}/>
+    <p class="fineness">
+      <strong>"{assay.purity(@sample)}% gold"</strong>
+      " by weight, against a posted {game.round.posted}%"
+    </p>
+    match report.verdict {
+      :paid(dollars) => <Payment dollars={dollars}/>
+      :rejected => {
+        <p class="stamp rejected">"Rejected"</p>
+        <p class="remark">"“I buy gold, friend, not gravel.”"</p>
+      }
+    }
+    <footer>
+      <button on.click={game.start(game.digging)}>"Dig here again"</button>
+    </footer>
+  </dialog.Dialog>
+}
+
+view Findings(sample: List<Grain>) {
+  live findings = Mineral.all.map(mineral => Finding {
+    mineral: mineral.label,
+    grains: count_of(sample, mineral),
+    weight: "{(F64(weight_of(sample, mineral)) / 1_000_000.0).to_fixed(3)} g",
+  })
+
+  live columns = [
+    data_table.column("mineral", "Mineral", sortable: false),
+    data_table.column("grains", "Grains", sortable: false, numeric: true),
+    data_table.column("weight", "Weight", sortable: false, numeric: true),
+  ]
+  live table = data_table.table(@findings, finding => finding.mineral, @columns)
+
+  <data_table.Table table={@table} label="What the blanket held" cards={false}/>
+}
+
+view Payment(dollars: Int) {
+  live riches = assay.worth(game.round.load)
+
+  <p class="stamp">"Paid ${dollars.with_commas()}"</p>
+  <p class="rating"><Stars count={stars.earned(dollars, @riches)}/></p>
+  <p class="remark">
+    "That’s {dollars * 100 / @riches}% of the gold that you dug."
+    if stars.next_goal(dollars, @riches) is some(goal) {
+      " The next star takes ${goal.with_commas()}."
+    }
+  </p>
+}

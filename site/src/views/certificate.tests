@@ -1,0 +1,53 @@
+import test_tabs { css }
+import ../helpers { aim, numbers, open_game, play_eight_tosses, toss }
+
+with test_tabs
+
+test "the assayer pays what the blanket's card promised" {
+  set_time_limit(120s)
+  tab = open_game()
+  play_eight_tosses(tab)
+  (count, purity, worth) = (
+    numbers(tab, ".blanket-1 .count")[0],
+    numbers(tab, ".blanket-1 .purity")[0],
+    numbers(tab, ".blanket-1 .worth")[0],
+  )
+  expect tab.has_text(css(".blanket-1"), "Passes")
+  tab.click("Assay blanket 1")
+  expect tab.texts(css(".stamp")) == ["Paid ${worth}"]
+  expect tab.texts(css(".fineness")) == ["{purity}% gold by weight, against a posted 70%"]
+  expect numbers(tab, "tbody td:nth-child(2)").sum() == count
+  expect numbers(tab, "tbody td:nth-child(3)")[0] / 10 == worth
+  expect tab.name_of(css("dialog .stars")) == "1 of 3 stars"
+  expect tab.texts(css(".remark"))
+    == ["That’s {worth * 100 / 1223}% of the gold that you dug. The next star takes $612."]
+
+  // There's no second assay.
+  tab.press("escape")
+  expect tab.is_disabled(css(".blanket-2")) and tab.texts(css(".go")) == ["Dig a new load"]
+}
+
+test "a blanket below the posted purity is rejected, however much gold it has" {
+  set_time_limit(120s)
+  tab = open_game()
+  play_eight_tosses(tab)
+  expect numbers(tab, ".blanket-2 .worth")[0] > 500
+    and not tab.has_text(css(".blanket-2"), "Passes")
+  tab.click(css(".blanket-2"))
+  tab.click("Assay blanket 2")
+  expect tab.texts(css(".stamp")) == ["Rejected"]
+  milligrams = numbers(tab, "tbody td:nth-child(3)")
+  expect numbers(tab, ".fineness strong") == [milligrams[0] * 100 / milligrams.sum()]
+
+  tab.click("Dig here again")
+  expect numbers(tab, ".blanket .count") == [550, 0, 0, 0, 0, 0] and tab.is_visible("8 tosses left")
+}
+
+test "a player who throws everything away can dig again" {
+  tab = open_game()
+  aim(tab, 1040, 500)
+  toss(tab)
+  expect tab.texts(css(".ledger")) == ["0 on blankets + 550 lost = 550 grains"]
+  tab.click("Dig a new load")
+  expect tab.is_visible("Toss blanket 1") and tab.value("Where to stand") == "180"
+}
