@@ -1,17 +1,28 @@
 // Gold on the Wind: sort gold from pyrite and dust by tossing gravel into a crosswind.
+import icons { Icon }
 import ./game
 import ./views/blankets { Cards, Ledger }
 import ./views/certificate { Certificate }
 import ./views/controls { Controls }
+import ./views/masthead { Masthead }
 import ./views/stage { Stage }
+import ./views/territory { Territory }
+
+var shows_territory = false
 
 view Page() {
   <main class="dark game">
-    <h1>"Gold on the Wind"</h1>
+    <Masthead>
+      <button class="ghost" aria-label="Diggings" on.click={@shows_territory = true}>
+        <Icon name={icons.map}/>
+        <span class="wide-only">"Diggings"</span>
+      </button>
+    </Masthead>
     <Stage/>
     <Cards/>
     <Controls/>
     <footer><Ledger/></footer>
     if game.round.assay is some(report) { <Certificate report={report}/> }
+    if @shows_territory { <Territory on.close={@shows_territory = false}/> }
   </main>
 }

@@ -1,9 +1,11 @@
 // The state of the game that's being played, and the moves that change it.
 import random
+import storage
 import ./rules/diggings { Digging }
 import ./rules/field { Blanket }
 import ./rules/flight { Aim, Luck }
 import ./rules/forecast
+import ./rules/fortune as fortunes { Fortune }
 import ./rules/round as rounds { Round, grains_at, tosses_per_load }
 import ./rules/shower as showers { Shower }
 import ./rules/tally
@@ -23,10 +25,13 @@ pub var shower: Shower? = none
 // The wind's clock, in seconds. It starts anywhere, so that no two visits get the same gusts.
 pub var time = F64(Random.below(10_000))
 
+live saved_fortune = storage.slot("fortune", Fortune())
+pub live fortune = @saved_fortune.value
+
 pub live wind_speed = wind.to_wind_speed(@digging.weather().speed_at(@time))
 pub live tosses_left = tosses_per_load - @round.tosses_made
 pub live aloft = @shower?.aloft(@round.load.size) else List.filled(@round.load.size, false)
-live seen = tally.in_sight(@round.ground, @aloft, @digging)
+live seen = tally.landed(@round.ground, @aloft)
 pub live tallies = tally.of_each_blanket(@seen, @round.posted)
 pub live chosen_tally = @tallies[@chosen - 1]
 pub live lost = grains_at(@seen, :desert)
@@ -77,12 +82,19 @@ pub fn toss() {
   }
 }
 
+fn sell() {
+  if not @round.send_to_assayer(@chosen) { return }
+  report = @round.assay else panic("the assayer made no report")
+  (place, dollars) = (@digging, report.verdict.dollars())
+  @saved_fortune.change(it => it.record(place, dollars))
+}
+
 // Does whatever comes next, which is what the big button offers.
 pub fn proceed() {
   match @phase {
     :aiming => toss()
     :flying => return
-    :choosing => _ = @round.send_to_assayer(@chosen)
+    :choosing => sell()
     :assayed | :bust => start(@digging)
   }
 }
@@ -103,6 +115,11 @@ fn advance(seconds: F64) {
   if edit @shower is some(falling) { falling.advance(seconds) }
   if @shower?.aloft_count() == 0 {
     @shower = none
-    @chosen = tally.suggest(@tallies, @tosses_left > 0) else @chosen
+    @chosen = suggestion() else @chosen
   }
+}
+
+fn suggestion() -> Blanket? {
+  if @digging.is_dark() { return tally.suggest_in_the_dark(@tallies) }
+  tally.suggest(@tallies, @tosses_left > 0)
 }

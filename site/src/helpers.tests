@@ -1,11 +1,17 @@
 // Steps and readings that the page's tests share.
 import test_tabs { BrowserTab, css, open_tab, wait }
 import ./picture/frame { Frame }
+import ./rules/diggings { Digging }
 
 pub fn open_game() -> BrowserTab {
   tab = open_tab("/")
   tab.set_frame_rate(4)
   tab
+}
+
+pub fn dig_at(tab: BrowserTab, digging: Digging) {
+  tab.click("Diggings")
+  tab.click(css(".digging-{digging.name}"))
 }
 
 pub fn aim(tab: BrowserTab, stand: Int, height: Int) {

@@ -1,8 +1,7 @@
 // What the prospector can tell by looking at the ground.
 import ./assay
-import ./diggings { Digging }
 import ./field { Blanket, blankets }
-import ./grains { Grain }
+import ./grains { Grain, total_weight }
 import ./round { Resting, grains_at }
 
 pub data Tally {
@@ -13,20 +12,17 @@ pub data Tally {
   would_pass: Bool,
 }
 
-// The grains that have come down, each as it looks in this digging's light.
-pub fn in_sight(ground: [Resting], aloft: [Bool], digging: Digging) -> List<Resting> {
+pub fn landed(ground: [Resting], aloft: [Bool]) -> List<Resting> {
   var seen = List<Resting>()
   for i, resting in ground {
-    if aloft[i] { continue }
-    grain = Grain { ..resting.grain, mineral: digging.looks_like(resting.grain.mineral) }
-    seen.push(Resting { grain, x: resting.x })
+    if not aloft[i] { seen.push(resting) }
   }
 
   seen
 }
 
 pub fn Tally.new(seen: [Resting], blanket: Blanket, posted: assay.PostedPurity) -> Tally {
-  // Given the true grains, a tally promises just what the assayer would do.
+  // A tally promises just what the assayer would do.
   claim assay.judge(grains_at(seen, :blanket(blanket)), posted)
     == if result.would_pass { :paid(result.worth) } else { :rejected }
 
@@ -50,4 +46,23 @@ pub fn suggest(tallies: [Tally], has_tosses_left: Bool) -> Blanket? {
   if keeper is not none and not has_tosses_left { return keeper }
   loaded = tallies.filter(tally => not tally.grains.is_empty())
   loaded.max_by(tally => (keeper != tally.blanket, tally.worth))?.blanket
+}
+
+// All that can be told in the dark, where gold and pyrite both just glitter: their percentage of
+// the weight, and their mean width.
+pub data Glitter { percent: Int, millimeters: F64 }
+
+pub fn Tally.glitter(self) -> Glitter? {
+  shiny = @grains.filter(grain => grain.mineral != :dust)
+  if shiny.is_empty() { return none }
+  Glitter {
+    percent: total_weight(shiny) * 100 / total_weight(@grains),
+    millimeters: F64(shiny.sum(grain => Int(grain.size))) / F64(shiny.size) / 10.0,
+  }
+}
+
+// The usual suggestion would give the gold away, so this is just the blanket that's farthest
+// upwind.
+pub fn suggest_in_the_dark(tallies: [Tally]) -> Blanket? {
+  tallies.first_where(tally => not tally.grains.is_empty())?.blanket
 }

@@ -23,8 +23,13 @@ test "an empty blanket is never suggested" {
   expect suggest(of_each_blanket([], 70), true) is none
 }
 
-test "pyrite passes for gold only in the dark, and a grain in the air isn't seen" {
-  aloft = [true, false, false, false]
-  expect in_sight(ground, aloft, :flat).map(seen => seen.grain.mineral) == [:gold, :pyrite, :dust]
-  expect in_sight(ground, aloft, :wash).map(seen => seen.grain.mineral) == [:gold, :gold, :dust]
+test "a grain in the air isn't counted" {
+  expect landed(ground, [true, false, false, false]) == ground[1..]
+}
+
+test "in the dark, gold and pyrite are measured together at their true weights" {
+  tallies = of_each_blanket(ground + [lying(:dust, 50, 3)], 70)
+  expect tallies[2].glitter() == Glitter { percent: 81, millimeters: 4.0 }
+  expect tallies[5].glitter() is none
+  expect suggest_in_the_dark(tallies) == 2
 }

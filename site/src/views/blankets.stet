@@ -4,15 +4,14 @@ import ../rules/assay
 import ../rules/grains { Grain, Mineral, total_weight, weight_of }
 import ../rules/tally as tallies { Tally }
 
-// In the dark the figures count pyrite as gold, so they're only the most that could be true.
-live hedge = if game.digging.is_dark() { "≤ " } else { "" }
-
 pub view Cards() {
   <section class="cards" aria-label="The blankets">
     <div class="desert">
       <span class="name">"Lost to the desert"</span>
       <span class="count">{game.lost.size.with_noun("grain", "grains")}</span>
-      <span class="worth">"{@hedge}${assay.worth(game.lost).with_commas()} in gold"</span>
+      if not game.digging.is_dark() {
+        <span class="worth">"${assay.worth(game.lost).with_commas()} in gold"</span>
+      }
     </div>
     for tally in game.tallies { <Card tally={tally}/> }
   </section>
@@ -31,12 +30,32 @@ view Card(tally: Tally) {
     <span class="name">"Blanket {tally.blanket}"</span>
     <span class="count">{tally.grains.size.with_noun("grain", "grains")}</span>
     if not tally.grains.is_empty() {
-      <strong class="purity">"{@hedge}{tally.purity}% " <small>"pure"</small></strong>
-      <Makeup sample={tally.grains}/>
-      <span class="worth">"{@hedge}${tally.worth.with_commas()} in gold"</span>
-      if @is_pure_enough { <span class="pass">"Passes"</span> }
+      if game.digging.is_dark() {
+        <ByMoonlight tally={tally}/>
+      } else {
+        <ByDaylight tally={tally}/>
+      }
     }
   </button>
+}
+
+view ByDaylight(tally: Tally) {
+  <strong class="purity">"{tally.purity}% " <small>"pure"</small></strong>
+  <Makeup sample={tally.grains}/>
+  <span class="worth">"${tally.worth.with_commas()} in gold"</span>
+  if tally.would_pass { <span class="pass">"Passes"</span> }
+}
+
+view ByMoonlight(tally: Tally) {
+  live percent = tally.glitter()?.percent else 0
+
+  <strong class="purity">"{@percent}% " <small>"glitter"</small></strong>
+  <span class="makeup share-dust" aria-hidden="true">
+    <span class="share-gold" style.width="{@percent}%"></span>
+  </span>
+  if tally.glitter() is some(glitter) {
+    <span class="worth">"Averages {glitter.millimeters.to_fixed(1)} mm"</span>
+  }
 }
 
 // A bar of each mineral's share of the weight, with a mark that the gold has to reach.

@@ -36,6 +36,9 @@ p { margin: 0.7rem 0 0 }
 .rating, .remark { animation: appear 0.4s 1.2s backwards }
 
 footer { display: flex; flex-wrap: wrap; justify-content: center; gap: 0.6rem; margin-top: 1.3rem }
+button { border: 1px solid #8a6a44; background: none; color: inherit }
+button:hover { background: #fff8 }
+.onward { background: var(--gold); font-weight: 700 }
 
 @keyframes weigh { from { clip-path: inset(-4px 100% -4px 0) } to { clip-path: inset(-4px 0) } }
 @keyframes stamp { from { scale: 2.2; opacity: 0 } }

@@ -41,6 +41,9 @@ pub view Certificate(report: Assay) {
     }
     <footer>
       <button on.click={game.start(game.digging)}>"Dig here again"</button>
+      if report.verdict != :rejected and game.digging.next() is some(next) {
+        <button class="onward" on.click={game.start(next)}>"On to {next.title}"</button>
+      }
     </footer>
   </dialog.Dialog>
 }

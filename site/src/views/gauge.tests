@@ -1,5 +1,5 @@
 import test_tabs { BrowserTab, css, wait }
-import ../helpers { numbers, open_game }
+import ../helpers { dig_at, numbers, open_game }
 
 with test_tabs
 
@@ -16,6 +16,7 @@ fn reading(tab: BrowserTab) -> F64 { F64(numbers(tab, ".gauge strong")[0]) }
 
 test "the wind that the chart promises is the wind that comes" {
   tab = open_game()
+  dig_at(tab, :pass)
   wait(1s)
   promised = charted(tab)
   for second in 0..=6 {

@@ -1,0 +1,16 @@
+header { display: grid; grid-template-columns: 1fr auto 1fr; align-items: center; gap: 0.1rem 0.5rem; padding: 0.5rem 1.25rem }
+
+h1 { margin: 0; color: var(--gold); font-size: 1.65rem; white-space: nowrap }
+h1 small { color: var(--paper); font-size: 0.6em; font-style: italic; font-weight: 400 }
+
+dl { display: flex; justify-content: space-between; gap: 3vw; margin: 0 }
+dt { color: var(--faded); font-size: 0.72rem }
+dd { margin: 0; font: 700 1rem var(--font-heading) }
+.fortune { color: var(--gold) }
+.tools { display: flex; justify-content: end }
+
+@media (max-width: 900px) {
+  header { grid-template-columns: 1fr auto; padding: 0.2rem 10px 0.4rem }
+  h1 { font-size: 1.15rem }
+  dl { grid-column: 1 / -1; order: 1 }
+}

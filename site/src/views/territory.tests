@@ -1,0 +1,62 @@
+import test_tabs { css }
+import ../helpers { aim, dig_at, numbers, open_game, play_eight_tosses, toss }
+
+with test_tabs
+
+test "pay joins the fortune, which outlasts a reload" {
+  set_time_limit(120s)
+  tab = open_game()
+  play_eight_tosses(tab)
+  tab.click("Assay blanket 1")
+  paid = numbers(tab, ".stamp")[0]
+  tab.click("On to Fool’s Gulch")
+  expect tab.texts(css("header dd")) == ["Fool’s Gulch", "75%", "${paid}"]
+  tab.reload()
+  tab.click("Diggings")
+  expect tab.texts(css(".digging-flat .record")) == ["Best ${paid}"]
+}
+
+test "each digging shows its own terms and record" {
+  tab = open_game()
+  tab.store(:local, "fortune", `{"best_pay": [["flat", 857], ["wash", 1759]]}`)
+  tab.click("Diggings")
+  expect tab.texts(css(".fortune")) == ["$2,616"]
+  expect tab.texts(css(".digging-wash .terms")) == ["$3,518 in a load · 85% purity posted"]
+  ratings = ["flat", "pass", "wash"].map(name => tab.name_of(css(".digging-{name} .stars")))
+  expect ratings == ["3 of 3 stars", "0 of 3 stars", "2 of 3 stars"]
+}
+
+test "a damaged save is an empty fortune" {
+  tab = open_game()
+  tab.store(:local, "fortune", each("gold!", `{"best_pay": [["flat", -5]]}`))
+  tab.reload()
+  expect tab.texts(css(".fortune")) == ["$0"]
+}
+
+test "moving on in the middle of a toss warns, and then starts clean" {
+  tab = open_game()
+  tab.click("Toss blanket 1")
+  tab.click("Diggings")
+  expect tab.is_visible("Starting a new load gives up the one that you’re sorting.")
+  tab.click(css(".digging-gulch"))
+  expect tab.texts(css(".ledger")) == ["600 on blankets + 0 lost = 600 grains"]
+  expect tab.is_visible("8 tosses left") and tab.is_visible("Toss blanket 1")
+}
+
+// This load's weight is 26.5% gold and 51.4% pyrite.
+test "by moonlight the cards can't tell pyrite from gold, but the assayer can" {
+  set_time_limit(120s)
+  tab = open_game()
+  dig_at(tab, :wash)
+  expect tab.texts(css(".purity")) == ["77% glitter"]
+  expect tab.texts(css(".worth")) == ["Averages 2.9 mm"]
+  aim(tab, 240, 50)
+  for _ in 0..8 {
+    tab.click(css(".blanket-1"))
+    toss(tab)
+  }
+
+  tab.click(css(".blanket-1"))
+  tab.click("Assay blanket 1")
+  expect tab.is_visible("Rejected") and 24 <= numbers(tab, ".fineness strong")[0] <= 30
+}
