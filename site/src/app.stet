@@ -3,6 +3,7 @@ import icons { Icon }
 import ./game
 import ./views/blankets { Cards, Ledger }
 import ./views/certificate { Certificate }
+import ./views/coach { Coach }
 import ./views/controls { Controls }
 import ./views/masthead { Masthead }
 import ./views/stage { Stage }
@@ -18,6 +19,7 @@ view Page() {
         <span class="wide-only">"Diggings"</span>
       </button>
     </Masthead>
+    <Coach/>
     <Stage/>
     <Cards/>
     <Controls/>

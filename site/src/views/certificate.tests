@@ -13,6 +13,7 @@ test "the assayer pays what the blanket's card promised" {
     numbers(tab, ".blanket-1 .worth")[0],
   )
   expect tab.has_text(css(".blanket-1"), "Passes")
+  expect tab.has_text(css(".coach"), "Blanket 1 would fetch ${worth}.")
   tab.click("Assay blanket 1")
   expect tab.texts(css(".stamp")) == ["Paid ${worth}"]
   expect tab.texts(css(".fineness")) == ["{purity}% gold by weight, against a posted 70%"]
@@ -34,6 +35,7 @@ test "a blanket below the posted purity is rejected, however much gold it has" {
   expect numbers(tab, ".blanket-2 .worth")[0] > 500
     and not tab.has_text(css(".blanket-2"), "Passes")
   tab.click(css(".blanket-2"))
+  expect tab.has_text(css(".coach"), "Blanket 2 would be rejected.")
   tab.click("Assay blanket 2")
   expect tab.texts(css(".stamp")) == ["Rejected"]
   milligrams = numbers(tab, "tbody td:nth-child(3)")

@@ -1,0 +1,51 @@
+// A line of advice that suits the moment. It's also how a screen reader hears a toss's result.
+import ../game
+import ../grip
+import ../rules/diggings
+import ../rules/tally
+
+pub view Coach() {
+  <p class="coach" role="status">{advice()}</p>
+}
+
+fn advice() -> Text {
+  match game.phase {
+    :aiming if grip.is_armed => "Let go to toss, or slide down to the blankets to call it off."
+    :aiming if game.round.tosses_made == 0 => opening_advice()
+    :aiming => sorting_advice()
+    :flying => "The wind does the washing…"
+    :choosing => selling_advice()
+    :assayed => "The assayer has spoken. There’s more gravel where that came from."
+    :bust => "The desert has taken every grain. Next time, stand farther upwind or toss lower."
+  }
+}
+
+fn opening_advice() -> Text {
+  if game.digging != :flat { return diggings.story(game.digging) }
+  "Hold and drag in the sky to aim, then let go to toss. Heavy gold drops first, and the rest rides the wind."
+}
+
+fn sorting_advice() -> Text {
+  if game.digging.is_dark() {
+    return "Gold here averages 2 mm and lands short. Coarse glitter is pyrite, and so is any that flies far."
+  }
+
+  if tally.best_to_sell(game.tallies) is some(best) {
+    "Blanket {best.blanket} would fetch ${best.worth.with_commas()}. Toss another so that its gold lands there and its pyrite flies past."
+  } else {
+    "No blanket is {game.round.posted}% pure yet. Choose a rich one, and toss it high so that its gold lands on a clean blanket."
+  }
+}
+
+fn selling_advice() -> Text {
+  chosen = game.chosen_tally
+  outlook = if game.digging.is_dark() {
+    "Only the assay can tell what’s really gold."
+  } else if chosen.would_pass {
+    "Blanket {chosen.blanket} would fetch ${chosen.worth.with_commas()}."
+  } else {
+    "Blanket {chosen.blanket} would be rejected."
+  }
+
+  "That’s eight tosses. Choose one blanket for the assayer. {outlook}"
+}
