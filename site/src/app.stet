@@ -1,6 +1,7 @@
 // Gold on the Wind: sort gold from pyrite and dust by tossing gravel into a crosswind.
 import icons { Icon }
 import ./game
+import ./keys
 import ./views/blankets { Cards, Ledger }
 import ./views/certificate { Certificate }
 import ./views/coach { Coach }
@@ -12,7 +13,7 @@ import ./views/territory { Territory }
 var shows_territory = false
 
 view Page() {
-  <main class="dark game">
+  <main class="dark game" on.keydown={keys.press(event)}>
     <Masthead>
       <button class="ghost" aria-label="Diggings" on.click={@shows_territory = true}>
         <Icon name={icons.map}/>

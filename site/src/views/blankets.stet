@@ -17,6 +17,7 @@ pub view Cards() {
   </section>
 }
 
+// Space chooses the card that has the focus, and tosses it once it's chosen.
 view Card(tally: Tally) {
   live is_pure_enough = tally.would_pass and not game.digging.is_dark()
 
@@ -26,6 +27,7 @@ view Card(tally: Tally) {
     aria-pressed={game.chosen == tally.blanket and game.phase is not :flying | :bust}
     disabled={tally.grains.is_empty() or not game.can_choose}
     on.click={game.choose(tally.blanket)}
+    on.keydown.space={if game.chosen != tally.blanket { event.stop_propagation() }}
   >
     <span class="name">"Blanket {tally.blanket}"</span>
     <span class="count">{tally.grains.size.with_noun("grain", "grains")}</span>

@@ -15,6 +15,7 @@ pub view Controls() {
         step="5"
         disabled={game.phase != :aiming}
         value={Int(game.aim.stand)}
+        on.keydown={keep_arrows(event)}
         on.input={game.take_aim(value, game.aim.height)}
       />
     </label>
@@ -27,11 +28,12 @@ pub view Controls() {
         step="5"
         disabled={game.phase != :aiming}
         value={Int(game.aim.height)}
+        on.keydown={keep_arrows(event)}
         on.input={game.take_aim(game.aim.stand, value)}
       />
     </label>
     // This isn't disabled during a toss, since it would lose the keyboard's focus.
-    <button class="primary go" aria-disabled={game.phase == :flying} on.click={game.proceed()}>
+    <button id="go" class="primary go" aria-disabled={game.phase == :flying} on.click={game.proceed()}>
       match game.phase {
         :aiming => "Toss blanket {game.chosen}"
         :flying => "In the air…"
@@ -40,6 +42,11 @@ pub view Controls() {
       }
     </button>
   </section>
+}
+
+// The page's own shortcuts would otherwise take the arrows from a slider.
+fn keep_arrows(event: KeyEvent) {
+  if event.key.starts_with("Arrow") { event.stop_propagation() }
 }
 
 view TossesLeft() {

@@ -1,0 +1,38 @@
+// Playing from the keyboard.
+import widgets/shortcuts { Command }
+import ./game
+import ./grip
+import ./rules/field { Blanket, blankets }
+
+type Move = nudge(along: Int, up: Int) | choose(Blanket) | proceed | call_off
+
+const commands: List<Command<Move>> = [
+  Command { id: Move.nudge(-10, 0), label: "Step upwind", keys: "left" },
+  Command { id: Move.nudge(10, 0), label: "Step downwind", keys: "right" },
+  Command { id: Move.nudge(0, 10), label: "Toss higher", keys: "up" },
+  Command { id: Move.nudge(0, -10), label: "Toss lower", keys: "down" },
+  Command { id: Move.proceed, label: "Toss", keys: "space" },
+  Command { id: Move.call_off, label: "Call off a toss", keys: "escape" },
+]
+  + blankets.map(blanket => Command {
+    id: Move.choose(blanket),
+    label: "Blanket {blanket}",
+    keys: "{blanket}",
+  })
+
+var listener = shortcuts.Listener()
+
+pub fn press(event: KeyEvent) {
+  move = @listener.press(event, commands) else return
+  match move {
+    :nudge(along, up) => game.take_aim(game.aim.stand + along, game.aim.height + up)
+    :choose(blanket) => {
+      game.choose(blanket)
+
+      // Another card may have the focus, and would take the next Space for itself.
+      Window.focus("go")
+    }
+    :proceed => if not event.repeat { game.proceed() }
+    :call_off => grip.cancel()
+  }
+}

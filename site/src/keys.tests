@@ -1,0 +1,60 @@
+import test_tabs { css, wait }
+import ./helpers { action, open_game, open_stage, toss }
+
+with test_tabs
+
+test "the arrows aim, Space tosses and a digit chooses" {
+  tab = open_game()
+  for key in ["right", "right", "left", "down", "down", "up", "4"] { tab.press(key) }
+  expect tab.value("Where to stand") == "190" and tab.value("How high") == "370"
+  expect tab.is_visible("Toss blanket 1")
+  tab.press("space")
+  wait(5s)
+  tab.press("4")
+  expect tab.is_visible("7 tosses left") and tab.is_visible("Toss blanket 4")
+}
+
+test "a held arrow keeps walking, but a held Space tosses once" {
+  tab = open_game()
+  tab.key_down("right")
+  tab.key_repeat("right")
+  tab.key_up("right")
+  expect tab.value("Where to stand") == "200"
+  tab.focus("Toss blanket 1")
+  tab.key_down("space")
+  wait(5s)
+  tab.key_repeat("space")
+  tab.key_up("space")
+  expect tab.is_visible("7 tosses left")
+}
+
+test "a control that has the focus keeps its own keys" {
+  tab = open_game()
+  tab.press_in("How high", "right")
+  expect tab.value("Where to stand") == "180" and tab.value("How high") == "385"
+  toss(tab)
+  tab.press_in(css(".blanket-4"), "space")
+  expect tab.is_visible("7 tosses left") and tab.is_visible("Toss blanket 4")
+  tab.press_in("Diggings", "space")
+  expect tab.is_visible("Where will you dig?") and tab.texts(css(".tosses")) == ["7 tosses left"]
+}
+
+test "a digit overrules the card that was clicked before it" {
+  tab = open_game()
+  toss(tab)
+  tab.click(css(".blanket-4"))
+  tab.press("3")
+  tab.press("space")
+  expect tab.is_visible("6 tosses left") and tab.texts(css(".blanket-3 .count")) == ["0 grains"]
+}
+
+test "Escape calls off a toss that's being aimed by hand" {
+  (tab, _) = open_stage()
+  tab.point_at(action, 300.0, 200.0)
+  tab.pointer_down()
+  wait(1s)
+  expect tab.has_text(css(".coach"), "Let go to toss")
+  tab.press("escape")
+  tab.pointer_up()
+  expect tab.is_visible("8 tosses left")
+}
