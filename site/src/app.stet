@@ -6,11 +6,13 @@ import ./views/blankets { Cards, Ledger }
 import ./views/certificate { Certificate }
 import ./views/coach { Coach }
 import ./views/controls { Controls }
+import ./views/help { Help, Legend }
 import ./views/masthead { Masthead }
 import ./views/stage { Stage }
 import ./views/territory { Territory }
 
 var shows_territory = false
+var shows_help = false
 
 view Page() {
   <main class="dark game" on.keydown={keys.press(event)}>
@@ -19,13 +21,18 @@ view Page() {
         <Icon name={icons.map}/>
         <span class="wide-only">"Diggings"</span>
       </button>
+      <button class="ghost" aria-label="How to play" on.click={@shows_help = true}>
+        <Icon name={icons.book_open}/>
+        <span class="wide-only">"How to play"</span>
+      </button>
     </Masthead>
     <Coach/>
     <Stage/>
     <Cards/>
     <Controls/>
-    <footer><Ledger/></footer>
+    <footer><Ledger/><Legend/></footer>
     if game.round.assay is some(report) { <Certificate report={report}/> }
     if @shows_territory { <Territory on.close={@shows_territory = false}/> }
+    if @shows_help { <Help on.close={@shows_help = false}/> }
   </main>
 }

@@ -62,3 +62,12 @@ test "any blanket can be thrown again, and the ones upwind of the toss don't sti
   after = numbers(tab, ".blanket .count")
   expect before[3] > 0 and after[3] == 0 and after[..3] == before[..3]
 }
+
+test "the game's keys do nothing while the help is open" {
+  tab = open_game()
+  tab.click("How to play")
+  expect tab.has_text(css("dialog"), "$100 a gram")
+  tab.press("space")
+  tab.click("Back to the shovel")
+  expect tab.count(css("dialog")) == 0 and tab.is_visible("8 tosses left")
+}

@@ -1,0 +1,35 @@
+// How to play, and which grain is which.
+import widgets/dialog
+import widgets/shortcuts { KeyCaps }
+import ../rules/assay
+import ../rules/grains { Mineral }
+
+pub view Help(on.close) {
+  <dialog.Dialog class="help" aria-label="How to play" on.close={on.close()}>
+    <h2 tabindex="-1" autofocus>"Let the wind do the washing"</h2>
+    <p>
+      "You have eight tosses to gather your gold on one blanket. The assayer pays "
+      "${assay.dollars_per_gram} a gram for its gold, but nothing if it’s below the posted purity."
+    </p>
+    <ul>
+      <li><strong>"Toss high to sort."</strong> " Gold drops first, pyrite flies farther and dust farthest. But large pyrite flies much like small gold, so one toss won’t part them."</li>
+      <li><strong>"Toss low to gather."</strong> " A low toss moves a pile without spreading it, so you can add one blanket to another."</li>
+      <li><strong>"Read the mounds."</strong> " They show where each mineral is likely to land if the wind holds. A rising wind carries it all farther."</li>
+      <li><strong>"Don’t be too fussy."</strong> " Extra purity earns nothing. The gold in a card’s bar only has to reach the white mark."</li>
+    </ul>
+    <p class="keys wide-only">
+      <span><KeyCaps keys="1"/> " to " <KeyCaps keys="6"/> " choose"</span>
+      <span>
+        <KeyCaps keys="left"/><KeyCaps keys="right"/><KeyCaps keys="up"/><KeyCaps keys="down"/> " aim"
+      </span>
+      <span><KeyCaps keys="space"/> " toss"</span>
+    </p>
+    <button class="primary" on.click={on.close()}>"Back to the shovel"</button>
+  </dialog.Dialog>
+}
+
+pub view Legend() {
+  <p class="legend">
+    for mineral in Mineral.all { <span class="specimen-{mineral.name}">{mineral.label}</span> }
+  </p>
+}
