@@ -1,7 +1,9 @@
 // Gold on the Wind: sort gold from pyrite and dust by tossing gravel into a crosswind.
 import icons { Icon }
+import widgets/tooltips
 import ./game
 import ./keys
+import ./sound
 import ./views/blankets { Cards, Ledger }
 import ./views/certificate { Certificate }
 import ./views/coach { Coach }
@@ -14,6 +16,8 @@ import ./views/territory { Territory }
 var shows_territory = false
 var shows_help = false
 
+live sound_label = if sound.is_on { "Turn sound off" } else { "Turn sound on" }
+
 view Page() {
   <main class="dark game" on.keydown={keys.press(event)}>
     <Masthead>
@@ -25,6 +29,14 @@ view Page() {
         <Icon name={icons.book_open}/>
         <span class="wide-only">"How to play"</span>
       </button>
+      <button
+        class="ghost icon"
+        aria-label={@sound_label}
+        data-tip={@sound_label}
+        on.click={sound.toggle()}
+      >
+        <Icon name={if sound.is_on { icons.volume_2 } else { icons.volume_x }}/>
+      </button>
     </Masthead>
     <Coach/>
     <Stage/>
@@ -34,5 +46,6 @@ view Page() {
     if game.round.assay is some(report) { <Certificate report={report}/> }
     if @shows_territory { <Territory on.close={@shows_territory = false}/> }
     if @shows_help { <Help on.close={@shows_help = false}/> }
+    <tooltips.Tooltips/>
   </main>
 }

@@ -71,3 +71,10 @@ test "the game's keys do nothing while the help is open" {
   tab.click("Back to the shovel")
   expect tab.count(css("dialog")) == 0 and tab.is_visible("8 tosses left")
 }
+
+test "sound stays off once it's turned off" {
+  tab = open_game()
+  tab.click("Turn sound off")
+  tab.reload()
+  expect tab.is_visible("Turn sound on")
+}

@@ -33,7 +33,12 @@ pub view Controls() {
       />
     </label>
     // This isn't disabled during a toss, since it would lose the keyboard's focus.
-    <button id="go" class="primary go" aria-disabled={game.phase == :flying} on.click={game.proceed()}>
+    <button
+      id="go"
+      class="primary go"
+      aria-disabled={game.phase == :flying}
+      on.click={game.proceed()}
+    >
       match game.phase {
         :aiming => "Toss blanket {game.chosen}"
         :flying => "In the air…"

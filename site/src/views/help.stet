@@ -12,15 +12,31 @@ pub view Help(on.close) {
       "${assay.dollars_per_gram} a gram for its gold, but nothing if it’s below the posted purity."
     </p>
     <ul>
-      <li><strong>"Toss high to sort."</strong> " Gold drops first, pyrite flies farther and dust farthest. But large pyrite flies much like small gold, so one toss won’t part them."</li>
-      <li><strong>"Toss low to gather."</strong> " A low toss moves a pile without spreading it, so you can add one blanket to another."</li>
-      <li><strong>"Read the mounds."</strong> " They show where each mineral is likely to land if the wind holds. A rising wind carries it all farther."</li>
-      <li><strong>"Don’t be too fussy."</strong> " Extra purity earns nothing. The gold in a card’s bar only has to reach the white mark."</li>
+      <li>
+        <strong>"Toss high to sort."</strong>
+        " Gold drops first, pyrite flies farther and dust farthest. But large pyrite flies much like small gold, so one toss won’t part them."
+      </li>
+      <li>
+        <strong>"Toss low to gather."</strong>
+        " A low toss moves a pile without spreading it, so you can add one blanket to another."
+      </li>
+      <li>
+        <strong>"Read the mounds."</strong>
+        " They show where each mineral is likely to land if the wind holds. A rising wind carries it all farther."
+      </li>
+      <li>
+        <strong>"Don’t be too fussy."</strong>
+        " Extra purity earns nothing. The gold in a card’s bar only has to reach the white mark."
+      </li>
     </ul>
     <p class="keys wide-only">
       <span><KeyCaps keys="1"/> " to " <KeyCaps keys="6"/> " choose"</span>
       <span>
-        <KeyCaps keys="left"/><KeyCaps keys="right"/><KeyCaps keys="up"/><KeyCaps keys="down"/> " aim"
+        <KeyCaps keys="left"/>
+        <KeyCaps keys="right"/>
+        <KeyCaps keys="up"/>
+        <KeyCaps keys="down"/>
+        " aim"
       </span>
       <span><KeyCaps keys="space"/> " toss"</span>
     </p>
@@ -30,6 +46,8 @@ pub view Help(on.close) {
 
 pub view Legend() {
   <p class="legend">
-    for mineral in Mineral.all { <span class="specimen-{mineral.name}">{mineral.label}</span> }
+    for mineral in Mineral.all {
+      <span class="specimen-{mineral.name}">{mineral.label}</span>
+    }
   </p>
 }

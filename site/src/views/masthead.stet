@@ -11,6 +11,8 @@ pub view Masthead(children: view()) {
         <dt>"Your fortune"</dt><dd class="fortune">"${game.fortune.total().with_commas()}"</dd>
       </div>
     </dl>
-    <div class="tools" on.keydown={if event.key == " " { event.stop_propagation() }}>children()</div>
+    <div class="tools" on.keydown={if event.key == " " { event.stop_propagation() }}>
+      children()
+    </div>
   </header>
 }
