@@ -16,6 +16,7 @@
 
 body, .game { background: var(--night); color: var(--paper) }
 dialog { background: #261b15; color: var(--paper) }
+dialog h2 { font: 700 1.4rem var(--font-heading) }
 
 .game { display: flex; flex-direction: column; max-width: 105rem; min-height: 100dvh; margin: 0 auto }
 .game > footer { display: flex; flex-wrap: wrap; justify-content: space-between; gap: 0.25rem 1rem; padding: 0.3rem 1.25rem 0.6rem }

@@ -1,5 +1,6 @@
 import test_tabs { css, wait }
-import ./helpers { aim, numbers, open_game, toss }
+import ./helpers { aim, dig_at, numbers, open_game, toss }
+import ./rules/diggings { Digging }
 
 with test_tabs
 
@@ -77,4 +78,15 @@ test "sound stays off once it's turned off" {
   tab.click("Turn sound off")
   tab.reload()
   expect tab.is_visible("Turn sound on")
+}
+
+test "nothing spills out, from a phone to a desktop" {
+  tab = open_game()
+  dig_at(tab, each(Digging.mesa, Digging.wash))
+  toss(tab)
+  for width in [340, 740, 920, 1190, 1600] {
+    tab.resize(width, 800)
+    expect not tab.overflows_horizontally(css("html"))
+      and not tab.overflows_horizontally(css(".blanket"))
+  }
 }

@@ -10,7 +10,7 @@ import ./shapes { Pen, line, oval, polygon }
 const chalk = "#fffaf0"
 
 // The mounds share a scale, so their areas compare as the minerals' weights do.
-pub fn draw_forecast(pen: Pen, frame: Frame, mounds: [Mound]) {
+pub fn draw_forecast(pen: Pen, frame: Frame, mounds: [Mound], is_dark: Bool) {
   var heaviest = 1.0
   for mound in mounds {
     for weight in mound.weights { heaviest = max(heaviest, weight) }
@@ -18,7 +18,26 @@ pub fn draw_forecast(pen: Pen, frame: Frame, mounds: [Mound]) {
 
   for mound in mounds.reversed() {
     rises = mound.weights.map(weight => weight / heaviest * 84.0 * frame.zoom())
-    draw_mound(pen, color_of(mound.mineral), frame.row_top() - 2.0, rises)
+
+    // Dust's own color wouldn't show against the sand.
+    color = if mound.mineral == :dust { "#6e4029" } else { color_of(mound.mineral) }
+    draw_mound(pen, color, frame.row_top() - 2.0, rises)
+  }
+
+  draw_labels(pen, frame, mounds, heaviest, is_dark)
+}
+
+// A label is left out if its mound is too low to hold it, or too near the one before.
+fn draw_labels(pen: Pen, frame: Frame, mounds: [Mound], heaviest: F64, is_dark: Bool) {
+  var free_from = 0.0
+  for mound in mounds {
+    peak = mound.weights.max() else continue
+    x = middle_of(mound.weights.find(peak) else continue)
+    if peak < heaviest * 0.3 or x < free_from { continue }
+    label = if is_dark and mound.mineral == :gold { "Glitter" } else { mound.mineral.label }
+    ink = if mound.mineral == :dust { chalk } else { "#2a1810" }
+    shapes.caption(pen, ink, 13.0 * frame.zoom(), label, x, frame.row_top() - 14.0 * frame.zoom())
+    free_from = x + 50.0 * frame.zoom()
   }
 }
 

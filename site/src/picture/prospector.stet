@@ -60,7 +60,7 @@ fn draw_shovel(pen: Pen, lift: F64, is_loaded: Bool) {
   line(pen, "#9c3222", 8.0, [(0.0, -28.0), (8.0 * lift, -13.0 - 4.0 * lift), hand])
   pen.translate(hand.0, hand.1)
   pen.rotate(0.1 - 0.5 * lift)
-  line(pen, "#d1a368", 3.0, [(-34.0, 0.0), (18.0, 0.0)])
+  line(pen, "#6b3f1d", 3.0, [(-34.0, 0.0), (18.0, 0.0)])
   oval(pen, skin, 0.0, 0.0, 4.2, 4.2)
   if is_loaded {
     oval(pen, "#b9805f", 29.0, -3.0, 11.0, 6.0)

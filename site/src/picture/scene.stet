@@ -50,7 +50,7 @@ pub fn paint_action(canvas: HTMLCanvasElement) {
     }
 
     if game.phase == :aiming {
-      guides.draw_forecast(pen, frame, game.mounds)
+      guides.draw_forecast(pen, frame, game.mounds, game.digging.is_dark())
       guides.draw_handle(pen, frame, game.aim)
     }
 

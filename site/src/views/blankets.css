@@ -2,13 +2,14 @@
 .cards {
   display: grid;
   grid-template-columns: minmax(0, 220fr) repeat(6, minmax(0, 150fr)) minmax(0, 80fr);
-  padding-top: 0.6rem;
+  padding-top: 0.75rem;
   font-variant-numeric: tabular-nums;
 }
 
 .blanket {
+  position: relative;
   display: grid;
-  grid-template: "name count" 1.2rem "purity purity" 2rem "makeup makeup" 1rem "worth pass" 1.3rem / 1fr auto;
+  grid-template: "name count" 1.2rem "purity purity" 2rem "makeup makeup" 1rem "worth worth" 1.3rem / 1fr auto;
   align-items: center;
   gap: 0;
   width: auto;
@@ -37,11 +38,20 @@
 
 .name { grid-area: name; font-weight: 600 }
 .count { grid-area: count; color: var(--faded); font-size: 0.72rem }
-.purity { grid-area: purity; font: 700 1.5rem/1 var(--font-heading) }
+.purity { grid-area: purity; font: 700 min(1.7vw, 1.6rem)/1 var(--font-heading) }
 .purity small { color: var(--faded); font: 0.78rem var(--font-sans) }
 .worth { grid-area: worth; color: var(--gold) }
-.pass { grid-area: pass; color: var(--good); font-size: 0.7rem; font-weight: 600 }
 .passes .purity { color: var(--good) }
+
+.pass {
+  position: absolute;
+  inset: -11px 6px auto auto;
+  padding: 2px 7px;
+  border-radius: 1em;
+  background: var(--good);
+  color: var(--night);
+  font: 700 0.68rem/1.1 var(--font-sans);
+}
 
 .makeup { grid-area: makeup; position: relative; display: flex; height: var(--bar-height, 8px) }
 .share-gold { background: var(--gold) }
@@ -55,9 +65,11 @@
 .ledger { margin: 0; color: var(--faded); font-size: 0.78rem; font-variant-numeric: tabular-nums }
 
 @media (max-width: 1180px) {
-  .cards { grid-template-columns: repeat(6, minmax(0, 1fr)); row-gap: 8px; padding-inline: 6px }
-  .blanket { grid-template: "name name" 1.1rem "count pass" 1rem "purity purity" 1.6rem "makeup makeup" 0.9rem "worth worth" 1.1rem / 1fr auto; padding-block: 0.3rem }
-  .purity { font-size: 1.1rem }
+  .cards { grid-template-columns: repeat(6, minmax(0, 1fr)); row-gap: 10px; padding-inline: 6px }
+  .blanket { grid-template: "name name" 1.1rem "count count" 1rem "purity purity" 1.6rem "makeup makeup" 0.9rem "worth worth" 1.1rem / 1fr auto; padding-block: 0.3rem }
+  .purity { font-size: min(4.2vw, 1.05rem) }
+  .purity small { font-size: 0.7rem }
+  .blanket .worth { font-size: min(3.2vw, 0.75rem) }
   .desert { grid-column: 1 / -1; order: 1; flex-direction: row; gap: 0.75rem; padding: 0 }
 }
 

@@ -1,7 +1,4 @@
 .certificate {
-  --background: #f6e9cf;
-  --card: #f6e9cf;
-  --muted: #eddcb9;
   --border: #cbb48c;
   --bar-height: 14px;
   width: min(30rem, 100vw - 1.5rem);
@@ -18,6 +15,7 @@ h2 { margin: 0; outline: none; font-size: clamp(1.3rem, 6vw, 1.8rem) }
 p { margin: 0.7rem 0 0 }
 .origin { margin: 0.2rem 0 1rem; font: italic 0.95rem var(--font-heading) }
 .certificate :global(.makeup) { margin-top: 1.2rem; animation: weigh 0.9s ease-out }
+.certificate :global(:is(th, td, tr, table, div)) { background: none }
 .rating { margin-top: 1.2rem; font-size: 1.9rem }
 
 .stamp {

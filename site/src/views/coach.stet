@@ -22,12 +22,12 @@ fn advice() -> Text {
 
 fn opening_advice() -> Text {
   if game.digging != :flat { return diggings.story(game.digging) }
-  "Hold and drag in the sky to aim, then let go to toss. Heavy gold drops first, and the rest rides the wind."
+  "Gather the gold on one blanket in eight tosses. Hold and drag in the sky to aim, then let go. The mounds show where it will land."
 }
 
 fn sorting_advice() -> Text {
   if game.digging.is_dark() {
-    return "Gold here averages 2 mm and lands short. Coarse glitter is pyrite, and so is any that flies far."
+    return "Real gold is small and lands short. The big lumps are pyrite, and so is most of what flies far."
   }
 
   if tally.best_to_sell(game.tallies) is some(best) {
