@@ -18,6 +18,15 @@ var shows_help = false
 
 live sound_label = if sound.is_on { "Turn sound off" } else { "Turn sound on" }
 
+// The focus goes to the big button, so that Space tosses and doesn't open the dialog again.
+action close_dialogs() {
+  restart if running
+
+  (@shows_territory, @shows_help) = (false, false)
+  await next_draw()
+  Window.focus("go")
+}
+
 view Page() {
   <main class="dark game" on.keydown={keys.press(event)}>
     <Masthead>
@@ -44,8 +53,8 @@ view Page() {
     <Controls/>
     <footer><Ledger/><Legend/></footer>
     if game.round.assay is some(report) { <Certificate report={report}/> }
-    if @shows_territory { <Territory on.close={@shows_territory = false}/> }
-    if @shows_help { <Help on.close={@shows_help = false}/> }
+    if @shows_territory { <Territory on.close={close_dialogs()}/> }
+    if @shows_help { <Help on.close={close_dialogs()}/> }
     <tooltips.Tooltips/>
   </main>
 }

@@ -90,3 +90,8 @@ test "nothing spills out, from a phone to a desktop" {
       and not tab.overflows_horizontally(css(".blanket"))
   }
 }
+
+test "random clicks and keys break nothing" {
+  set_time_limit(120s)
+  open_game().run_random_steps(40)
+}

@@ -120,6 +120,6 @@ fn advance(seconds: F64) {
 }
 
 fn suggestion() -> Blanket? {
-  if @digging.is_dark() { return tally.suggest_in_the_dark(@tallies) }
+  if @digging.is_dark() { return tally.suggest_in_the_dark(@tallies, @tosses_left > 0) }
   tally.suggest(@tallies, @tosses_left > 0)
 }

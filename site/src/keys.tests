@@ -1,5 +1,5 @@
 import test_tabs { css, wait }
-import ./helpers { action, open_game, open_stage, toss }
+import ./helpers { action, dig_at, open_game, open_stage, toss }
 
 with test_tabs
 
@@ -57,4 +57,11 @@ test "Escape calls off a toss that's being aimed by hand" {
   tab.press("escape")
   tab.pointer_up()
   expect tab.is_visible("8 tosses left")
+}
+
+test "Space tosses straight after a digging is chosen" {
+  tab = open_game()
+  dig_at(tab, :gulch)
+  tab.press("space")
+  expect tab.is_visible("7 tosses left")
 }

@@ -61,8 +61,9 @@ pub fn Tally.glitter(self) -> Glitter? {
   }
 }
 
-// The usual suggestion would give the gold away, so this is just the blanket that's farthest
-// upwind.
-pub fn suggest_in_the_dark(tallies: [Tally]) -> Blanket? {
-  tallies.first_where(tally => not tally.grains.is_empty())?.blanket
+// The usual suggestion would give the gold away, so this guesses that the best blanket is the one
+// that's farthest upwind.
+pub fn suggest_in_the_dark(tallies: [Tally], has_tosses_left: Bool) -> Blanket? {
+  loaded = tallies.filter(tally => not tally.grains.is_empty())
+  loaded.get(if has_tosses_left and loaded.size > 1 { 1 } else { 0 })?.blanket
 }

@@ -53,3 +53,14 @@ test "a player who throws everything away can dig again" {
   tab.click("Dig a new load")
   expect tab.is_visible("Toss blanket 1") and tab.value("Where to stand") == "180"
 }
+
+test "a double click neither dismisses the certificate nor tosses the next load" {
+  set_time_limit(120s)
+  tab = open_game()
+  play_eight_tosses(tab)
+  tab.double_click(css(".go"))
+  expect tab.is_visible("Certificate of Assay")
+  tab.press("escape")
+  tab.double_click(css(".go"))
+  expect tab.is_visible("8 tosses left")
+}

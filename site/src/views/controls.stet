@@ -32,12 +32,13 @@ pub view Controls() {
         on.input={game.take_aim(game.aim.stand, value)}
       />
     </label>
-    // This isn't disabled during a toss, since it would lose the keyboard's focus.
+    // This isn't disabled during a toss, since it would lose the keyboard's focus. Its job changes
+    // with each press, so a double click counts as one.
     <button
       id="go"
       class="primary go"
       aria-disabled={game.phase == :flying}
-      on.click={game.proceed()}
+      on.click={if event.click_count < 2 { game.proceed() }}
     >
       match game.phase {
         :aiming => "Toss blanket {game.chosen}"
