@@ -18,7 +18,7 @@ pub view Certificate(report: Assay) {
   live sample = grains_at(game.round.ground, :blanket(report.blanket))
 
   if not @is_open { return }
-  <dialog.AlertDialog
+  <dialog.Dialog
     class="light certificate"
     aria-label="Certificate of assay"
     on.close={@is_open = false}
@@ -45,7 +45,7 @@ pub view Certificate(report: Assay) {
         <button class="onward" on.click={game.start(next)}>"On to {next.title}"</button>
       }
     </footer>
-  </dialog.AlertDialog>
+  </dialog.Dialog>
 }
 
 view Findings(sample: List<Grain>) {
