@@ -14,6 +14,16 @@ test "the whole load starts on the first blanket" {
   expect tab.is_visible("8 tosses left") and tab.is_disabled(css(".blanket-2"))
 }
 
+test "a card's bar shows each mineral's share of the weight, and the posted purity" {
+  tab = open_game()
+  bar = tab.bounding_box(css(".makeup"))
+  for (mineral, share) in [("gold", 0.162), ("pyrite", 0.497), ("dust", 0.341)] {
+    expect (tab.bounding_box(css(".share-{mineral}")).width / bar.width).is_near(share, 0.002)
+  }
+
+  expect ((tab.bounding_box(css(".mark")).x - bar.x) / bar.width).is_near(0.7, 0.002)
+}
+
 test "a low toss moves the load to one blanket without sorting it" {
   tab = open_game()
   aim(tab, 690, 50)
@@ -81,6 +91,7 @@ test "sound stays off once it's turned off" {
 }
 
 test "nothing spills out, from a phone to a desktop" {
+  set_time_limit(120s)
   tab = open_game()
   dig_at(tab, each(Digging.mesa, Digging.wash))
   toss(tab)

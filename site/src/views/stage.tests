@@ -1,5 +1,5 @@
 import test_tabs { BrowserTab, TestColor, wait }
-import ../helpers { action, aim, open_stage, toss }
+import ../helpers { action, aim, dig_at, open_stage, toss }
 import ../picture/frame { Frame }
 
 with test_tabs
@@ -56,4 +56,14 @@ test "the forecast's gold is drawn where the gold would land, and follows the ai
   wait(1s)
   expect tab.color_at(action, 420.0, frame.row_top() - 10.0).a < 100
   expect is_golden(tab.color_at(action, 920.0, frame.row_top() - 10.0))
+}
+
+// A toss this high leaves next to no gold on blanket 4, and plenty of pyrite.
+test "by moonlight, pyrite is drawn as gold" {
+  set_time_limit(120s)
+  (tab, frame) = open_stage()
+  dig_at(tab, :wash)
+  aim(tab, 60, 500)
+  toss(tab)
+  expect sample(tab, frame, 4).0 >= 3
 }
