@@ -1,3 +1,71 @@
 # Gold on the Wind
 
-A game for the browser, written in Stet. SPEC.md describes it.
+A game for the browser. You're a prospector with no water, so the wind does the washing. Toss a
+shovelful of gravel, and gold drops first, pyrite flies farther and dust farthest. You have eight
+tosses to gather the gold on one blanket that's pure enough for the assayer.
+
+There are five diggings, from a steady dawn to a night when pyrite looks just like gold. Your best
+pay from each is kept in the browser. A load that's half sorted isn't kept over a reload.
+
+It's written in Stet, whose pages are experimental, and it has only been tried in Chromium.
+
+    stet run --watch    # serves the page, and prints its address
+    stet prove
+    stet test           # needs Chromium
+
+## How to play
+
+| To | Pointer or finger | Keys |
+|-|-|-|
+| Choose a blanket | Press it, or its card | 1 to 6 |
+| Aim | Hold and drag in the sky, or use the sliders | Arrows |
+| Toss | Let go, or press the big button | Space |
+| Call off a drag | Slide down to the blankets | Escape |
+
+A high toss sorts, and a low one moves a pile whole. The mounds show where each mineral is likely to
+land if the wind holds, and the chart shows the wind that's coming. Any pay earns a star, half of the
+load's gold earns two, and seven tenths earns three.
+
+## Where the spec was silent
+
+- Purity is gold's share of the weight, and not of the count. It's shown rounded down.
+- All eight tosses have to be made. A spare one can be spent on waste.
+- The load starts on blanket 1. If every grain is lost, the round ends with no assay.
+- While a toss plays out, the page counts its grains as "in the air".
+
+## What's proved
+
+The rules are in site/src/rules. For any load, aim, wind and luck:
+
+- Every grain keeps its mineral and its size.
+- The counts on the six blankets and in the desert add up to the starting load. So do the counts of
+  each mineral and size.
+- A toss moves each grain on the chosen blanket to its landing point, and no other grain. It's
+  refused, at no cost, just when that blanket is empty or eight tosses have been made.
+- One blanket can be assayed, once, and only after the eighth toss.
+- The assayer rejects a blanket just when it's empty or below the posted purity, and otherwise pays
+  a dollar for each whole 10 mg of its gold. A blanket with no gold is never paid for, and one of
+  pure gold is never rejected.
+- The tally behind a blanket's card promises just what the assayer would do.
+- With the same luck, a grain that's at least as large and as dense as another drifts no farther,
+  and pyrite lands exactly where gold does if it's 3.8 times as wide.
+- Recording a day's pay keeps the better of it and the old record, and lowers no other record.
+
+## What's only tested
+
+- The formulas for a grain's weight and its drift, which the claims share with the code. They're
+  compared with worked examples.
+- The wind, the arcs through the air, the stars and which blanket is offered next.
+- The forecast, which is compared with the average of real tosses.
+- That each digging can be won with three stars, for one run of luck in a steady wind.
+- The page itself: its figures, samples of the canvas's pixels, dragging, touch, keys, saving, and
+  fitting a phone. The tests run the code for the sounds, but nobody has listened to them.
+
+## The code
+
+In site/src, game.stet has the state, grip.stet and keys.stet take the input, picture/ paints the
+canvas, views/ has the markup, and sound.stet makes the sounds.
+
+The page uses Stet's look, dialog, shortcuts, tooltips, icons and data_table. It leaves out toasts,
+since advice has to stay in view, and the shortcuts' own help sheet, which would take twelve rows
+for what fits on one line.
