@@ -38,6 +38,7 @@ test "a blanket below the posted purity is rejected, however much gold it has" {
   expect tab.has_text(css(".coach"), "Blanket 2 would be rejected.")
   tab.click("Assay blanket 2")
   expect tab.texts(css(".stamp")) == ["Rejected"]
+  expect [numbers(tab, "tbody td:nth-child(2)").sum()] == numbers(tab, ".blanket-2 .count")
   milligrams = numbers(tab, "tbody td:nth-child(3)")
   expect numbers(tab, ".fineness strong") == [milligrams[0] * 100 / milligrams.sum()]
 
@@ -50,6 +51,7 @@ test "a player who throws everything away can dig again" {
   aim(tab, 1040, 500)
   toss(tab)
   expect tab.texts(css(".ledger")) == ["0 on blankets + 550 lost = 550 grains"]
+  expect tab.texts(css(".desert .worth")) == ["$1,223 in gold"]
   tab.click("Dig a new load")
   expect tab.is_visible("Toss blanket 1") and tab.value("Where to stand") == "180"
 }

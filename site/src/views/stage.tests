@@ -1,4 +1,4 @@
-import test_tabs { BrowserTab, TestColor, wait }
+import test_tabs { BrowserTab, TestColor, css, wait }
 import ../helpers { action, aim, dig_at, open_stage, toss }
 import ../picture/frame { Frame }
 
@@ -66,4 +66,13 @@ test "by moonlight, pyrite is drawn as gold" {
   aim(tab, 60, 500)
   toss(tab)
   expect sample(tab, frame, 4).0 >= 3
+}
+
+test "the forecast is for the blanket that's chosen" {
+  (tab, frame) = open_stage()
+  toss(tab)
+  expect is_golden(tab.color_at(action, 400.0, frame.row_top() - 8.0))
+  tab.click(css(".blanket-6"))
+  wait(1s)
+  expect tab.color_at(action, 400.0, frame.row_top() - 8.0).a < 100
 }
