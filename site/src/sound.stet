@@ -1,5 +1,4 @@
-// The game's sounds, which are all synthesized. This listens to the game, which knows nothing of
-// it.
+// The game's sounds, which are all synthesized. The game knows nothing of this file.
 import browser
 import random
 import storage

@@ -8,6 +8,7 @@ import ./gravel { color_of }
 import ./shapes { Pen, line, oval, polygon }
 
 const chalk = "#fffaf0"
+const tallest_mound = 84.0
 
 // The mounds share a scale, so their areas compare as the minerals' weights do.
 pub fn draw_forecast(pen: Pen, frame: Frame, mounds: [Mound], is_dark: Bool) {
@@ -17,7 +18,7 @@ pub fn draw_forecast(pen: Pen, frame: Frame, mounds: [Mound], is_dark: Bool) {
   }
 
   for mound in mounds.reversed() {
-    rises = mound.weights.map(weight => weight / heaviest * 84.0 * frame.zoom())
+    rises = mound.weights.map(weight => weight / heaviest * tallest_mound * frame.zoom())
 
     // Dust's own color wouldn't show against the sand.
     color = if mound.mineral == :dust { "#6e4029" } else { color_of(mound.mineral) }
@@ -36,7 +37,8 @@ fn draw_labels(pen: Pen, frame: Frame, mounds: [Mound], heaviest: F64, is_dark: 
     if peak < heaviest * 0.3 or x < free_from { continue }
     label = if is_dark and mound.mineral == :gold { "Glitter" } else { mound.mineral.label }
     ink = if mound.mineral == :dust { chalk } else { "#2a1810" }
-    shapes.caption(pen, ink, 13.0 * frame.zoom(), label, x, frame.row_top() - 14.0 * frame.zoom())
+    y = frame.row_top() - (peak / heaviest * tallest_mound - 14.0) * frame.zoom()
+    shapes.caption(pen, ink, 13.0 * frame.zoom(), label, x, y)
     free_from = x + 50.0 * frame.zoom()
   }
 }

@@ -16,6 +16,7 @@ p { margin: 0.7rem 0 0 }
 .origin { margin: 0.2rem 0 1rem; font: italic 0.95rem var(--font-heading) }
 .certificate :global(.makeup) { margin-top: 1.2rem; animation: weigh 0.9s ease-out }
 .certificate :global(:is(th, td, tr, table, div)) { background: none }
+.certificate :global(th) { border-bottom: 1px solid #8a6a44; box-shadow: none }
 .rating { margin-top: 1.2rem; font-size: 1.9rem }
 
 .stamp {
