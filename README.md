@@ -37,6 +37,7 @@ load's gold earns two, and seven tenths earns three.
 
 The rules are in site/src/rules. For any load, aim, wind and luck:
 
+- The round in play has the load and the posted purity of the digging that's named.
 - Every grain keeps its mineral and its size.
 - The counts on the six blankets and in the desert add up to the starting load. So do the counts of
   each mineral and size.

@@ -1,12 +1,13 @@
 // The state of the game that's being played, and the moves that change it.
 import random
 import storage
+import ./rules/dig as digs { Dig }
 import ./rules/diggings { Digging }
 import ./rules/field { Blanket }
 import ./rules/flight { Aim, Luck }
 import ./rules/forecast
 import ./rules/fortune as fortunes { Fortune }
-import ./rules/round as rounds { Round, grains_at, tosses_per_load }
+import ./rules/round as rounds { grains_at, tosses_per_load }
 import ./rules/shower as showers { Shower }
 import ./rules/tally
 import ./rules/wind
@@ -16,8 +17,7 @@ const first_aim = Aim { stand: 180, height: 380 }
 // A round is bust if every grain is lost before the assay.
 pub type Phase = aiming | flying | choosing | assayed | bust
 
-pub var digging = Digging.flat
-pub var round = Round(Digging.flat.load(), Digging.flat.posted)
+var dig = Dig(:flat)
 pub var chosen: Blanket = 1
 pub var aim = first_aim
 pub var shower: Shower? = none
@@ -28,6 +28,8 @@ pub var time = F64(Random.below(10_000))
 live saved_fortune = storage.slot("fortune", Fortune())
 pub live fortune = @saved_fortune.value
 
+pub live digging = @dig.digging
+pub live round = @dig.round
 pub live wind_speed = wind.to_wind_speed(@digging.weather().speed_at(@time))
 pub live tosses_left = tosses_per_load - @round.tosses_made
 pub live aloft = @shower?.aloft(@round.load.size) else List.filled(@round.load.size, false)
@@ -53,8 +55,7 @@ pub live phase: Phase = if @shower is not none {
 pub live can_choose = @phase is :aiming | :choosing
 
 pub fn start(place: Digging) {
-  @digging = place
-  @round = Round(place.load(), place.posted)
+  @dig = Dig(place)
   @chosen = 1
   @aim = first_aim
   @shower = none
@@ -77,13 +78,13 @@ pub fn toss() {
   var rng = random.new(Random.below(1_000_000_000))
   lucks = @round.load.map(_ => Luck.draw(edit rng))
   before = @round.ground
-  if @round.toss(@chosen, @aim, @digging.weather().during_toss(@time, @aim.height), lucks) {
+  if @dig.toss(@chosen, @aim, @time, lucks) {
     @shower = Shower(before, @round.ground, @chosen, @aim, lucks)
   }
 }
 
 fn sell() {
-  if not @round.send_to_assayer(@chosen) { return }
+  if not @dig.send_to_assayer(@chosen) { return }
   report = @round.assay else panic("the assayer made no report")
   (place, dollars) = (@digging, report.verdict.dollars())
   @saved_fortune.change(it => it.record(place, dollars))

@@ -1,5 +1,6 @@
 import test_tabs { css }
 import ../helpers { aim, dig_at, numbers, open_game, play_eight_tosses, toss }
+import ../rules/diggings { Digging }
 
 with test_tabs
 
@@ -24,6 +25,21 @@ test "each digging shows its own terms and record" {
   expect tab.texts(css(".digging-wash .terms")) == ["$3,518 in a load · 85% purity posted"]
   ratings = ["flat", "pass", "wash"].map(name => tab.name_of(css(".digging-{name} .stars")))
   expect ratings == ["3 of 3 stars", "0 of 3 stars", "2 of 3 stars"]
+}
+
+test "each digging starts with its own load and posted purity" {
+  tab = open_game()
+  for (digging, title, posted, count) in [
+    (Digging.gulch, "Fool’s Gulch", "75%", 600),
+    (Digging.pass, "Widow’s Pass", "80%", 640),
+    (Digging.mesa, "Miser’s Mesa", "92%", 680),
+    (Digging.wash, "Moonlight Wash", "85%", 720),
+    (Digging.flat, "Greenhorn Flat", "70%", 550),
+  ] {
+    dig_at(tab, digging)
+    expect tab.texts(css("header dd")) == [title, posted, "$0"]
+    expect numbers(tab, ".blanket .count") == [count, 0, 0, 0, 0, 0]
+  }
 }
 
 test "a damaged save is an empty fortune" {
