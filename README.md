@@ -50,7 +50,9 @@ The rules are in site/src/rules. For any load, aim, wind and luck:
 - The tally behind a blanket's card promises just what the assayer would do.
 - With the same luck, a grain that's at least as large and as dense as another drifts no farther,
   and pyrite lands exactly where gold does if it's 3.8 times as wide.
-- Recording a day's pay keeps the better of it and the old record, and lowers no other record.
+- Collecting a round's pay keeps the better of it and the old record at the digging that the load
+  came from, and changes no other record. A rejected blanket changes none. Nothing but an assay and
+  the sound's switch saves anything.
 
 ## What's only tested
 

@@ -13,6 +13,9 @@ import ./views/masthead { Masthead }
 import ./views/stage { Stage }
 import ./views/territory { Territory }
 
+// Nothing but an assay and the sound's switch can change what's saved.
+claim never uses Storage.set except [game.sell, sound.toggle]
+
 var shows_territory = false
 var shows_help = false
 

@@ -85,9 +85,8 @@ pub fn toss() {
 
 fn sell() {
   if not @dig.send_to_assayer(@chosen) { return }
-  report = @round.assay else panic("the assayer made no report")
-  (place, dollars) = (@digging, report.verdict.dollars())
-  @saved_fortune.change(it => it.record(place, dollars))
+  assayed = @dig
+  @saved_fortune.change(it => it.collect(assayed))
 }
 
 // Does whatever comes next, which is what the big button offers.

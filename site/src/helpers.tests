@@ -43,8 +43,24 @@ pub fn open_stage() -> (BrowserTab, Frame) {
   (tab, Frame.fitting(size.width, size.height))
 }
 
+// Each digging's best pay, as the list of diggings shows it.
+pub fn records(tab: BrowserTab) -> List<Text> {
+  tab.click("Diggings")
+  shown = tab.texts(css(".record"))
+  tab.click("Stay here")
+  shown
+}
+
+// Waits for a wind that holds at about 4.5 meters a second, which every digging has now and then.
+pub fn wait_for_a_steady_breeze(tab: BrowserTab) {
+  while not (42 <= numbers(tab, ".gauge strong")[0] <= 46 and tab.has_text(css(".trend"), "steady")) {
+    wait(500ms)
+  }
+}
+
 // One high toss leaves clean gold on blanket 1 and a mixture on 2. The rest only shift the waste.
 pub fn play_eight_tosses(tab: BrowserTab) {
+  wait_for_a_steady_breeze(tab)
   toss(tab)
   aim(tab, 820, 50)
   for _ in 1..8 {

@@ -36,4 +36,10 @@ fn tossed(
   (is_thrown, round)
 }
 
-pub fn Dig.send_to_assayer(edit self, blanket: Blanket) -> Bool { @round.send_to_assayer(blanket) }
+pub fn Dig.send_to_assayer(edit self, blanket: Blanket) -> Bool {
+  claim result == (old @round.tosses_made == 8 and old @round.assay is none)
+  claim if result { @round.assay?.blanket == blanket } else { identical(self, old self) }
+  claim @round.ground == old @round.ground
+
+  @round.send_to_assayer(blanket)
+}

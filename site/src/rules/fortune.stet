@@ -1,6 +1,9 @@
 // What's kept between visits: the best pay from each digging.
 import json { Json }
+import ./assay
+import ./dig { Dig }
 import ./diggings { Digging }
+import ./round { gold_on, weight_on }
 
 // No load is worth nearly this much, so a larger figure means that the save is damaged.
 type Pay = Int where 0 <= it <= 1_000_000
@@ -12,12 +15,34 @@ pub fn Fortune.new() -> Fortune { Fortune {} }
 pub fn Fortune.best_at(self, digging: Digging) -> Int { @best_pay.get(digging) else 0 }
 pub fn Fortune.total(self) -> Int { Digging.all.sum(digging => @best_at(digging)) }
 
-pub fn Fortune.record(edit self, digging: Digging, dollars: Pay) {
-  claim @best_at(digging) == max(old @best_at(digging), dollars)
+// This is the only way into a fortune, so a caller can choose neither the sum nor where it goes.
+pub fn Fortune.collect(edit self, dig: Dig) {
+  spec pay = if dig.round.assay?.verdict is some(:paid(dollars)) { dollars } else { 0 }
+  claim @best_at(dig.digging) == max(old @best_at(dig.digging), pay)
+  claim every other: Digging {
+    other == dig.digging or @best_at(other) == (old self).best_at(other)
+  }
 
   // A bad day never costs the player a record, here or anywhere else.
-  claim every other: Digging { @best_at(other) >= (old self).best_at(other) }
+  claim every place: Digging { @best_at(place) >= (old self).best_at(place) }
 
+  // No record is set with gravel that's too poor for its digging, or for gold that isn't there.
+  claim every place: Digging {
+    if @best_at(place) != (old self).best_at(place) { has_earned(dig, place, @best_at(place)) }
+  }
+
+  if dig.round.assay is some(report) { @record(dig.digging, report.verdict.dollars()) }
+}
+
+spec fn has_earned(dig: Dig, place: Digging, dollars: Int) -> Bool {
+  report = dig.round.assay else return false
+  gold = gold_on(dig.round.ground, report.blanket)
+  dig.round.load == place.load()
+    and gold * 100 >= place.posted * weight_on(dig.round.ground, report.blanket)
+    and dollars * 10_000 <= gold
+}
+
+fn Fortune.record(edit self, digging: Digging, dollars: Pay) {
   if dollars > @best_at(digging) { @best_pay[digging] = dollars }
 }
 
@@ -26,4 +51,8 @@ test "a fortune adds up the best day at each digging" {
   for dollars in [300, 900, 0, 500] { fortune.record(:flat, dollars) }
   fortune.record(:mesa, 40)
   expect fortune.total() == 940
+}
+
+test "a record has room for all the gold in any load" {
+  expect Pay.of(assay.worth(each(Digging.all).load())) is not none
 }

@@ -25,6 +25,29 @@ pub type Round {
   claim every i in 0..@load.size { @ground[i].grain == @load[i] }
   // Nothing is assayed until eight tosses have been made.
   claim @assay is none or @tosses_made == 8
+  // A verdict is always the one that its blanket deserves.
+  claim if @assay is some(report) { is_fair(report, @ground, @posted) }
+
+// This weighs the ground for itself, so that a slip in the assayer's helpers can't hide in it.
+pub spec fn is_fair(report: Assay, ground: [Resting], posted: Int) -> Bool {
+  (gold, total) = (gold_on(ground, report.blanket), weight_on(ground, report.blanket))
+  is_pure_enough = total > 0 and gold * 100 >= posted * total
+  match report.verdict {
+    :paid(dollars) => is_pure_enough and dollars == gold / 10_000
+    :rejected => not is_pure_enough
+  }
+}
+
+pub spec fn gold_on(ground: [Resting], blanket: Blanket) -> Int {
+  ground.sum(resting => {
+    is_counted = place_at(resting.x) == :blanket(blanket) and resting.grain.mineral == :gold
+    if is_counted { resting.grain.weight() } else { 0 }
+  })
+}
+
+pub spec fn weight_on(ground: [Resting], blanket: Blanket) -> Int {
+  ground.sum(resting => if place_at(resting.x) == :blanket(blanket) { resting.grain.weight() } else { 0 })
+}
 
 // The load starts in a heap in the middle of the first blanket.
 pub fn Round.new(load: [Grain], posted: PostedPurity) -> Round {

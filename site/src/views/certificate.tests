@@ -38,12 +38,16 @@ test "a blanket below the posted purity is rejected, however much gold it has" {
   expect tab.has_text(css(".coach"), "Blanket 2 would be rejected.")
   tab.click("Assay blanket 2")
   expect tab.texts(css(".stamp")) == ["Rejected"]
+  expect tab.texts(css(".fortune")) == ["$0"]
+  expect tab.texts(css("dialog footer button")) == ["Dig here again"]
   expect [numbers(tab, "tbody td:nth-child(2)").sum()] == numbers(tab, ".blanket-2 .count")
   milligrams = numbers(tab, "tbody td:nth-child(3)")
   expect numbers(tab, ".fineness strong") == [milligrams[0] * 100 / milligrams.sum()]
 
   tab.click("Dig here again")
   expect numbers(tab, ".blanket .count") == [550, 0, 0, 0, 0, 0] and tab.is_visible("8 tosses left")
+  tab.reload()
+  expect tab.texts(css(".fortune")) == ["$0"]
 }
 
 test "a player who throws everything away can dig again" {
