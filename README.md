@@ -41,9 +41,13 @@ The rules are in site/src/rules. For any load, aim, wind and luck:
 - Every grain keeps its mineral and its size.
 - The counts on the six blankets and in the desert add up to the starting load. So do the counts of
   each mineral and size.
+- The figures for the cards and the ledger add up to the digging's load at every moment of a toss.
+  Each place counts just the grains that have come down on it, and the rest are in the air.
 - A toss moves each grain on the chosen blanket to its landing point, and no other grain. It's
-  refused, at no cost, just when that blanket is empty or eight tosses have been made.
-- One blanket can be assayed, once, and only after the eighth toss.
+  refused, at no cost, just when that blanket is empty, eight tosses have been made, or the last is
+  still in the air.
+- One blanket can be assayed, once, and only after the eighth toss has landed. A round ends with no
+  assay just when every grain is lost.
 - The assayer rejects a blanket just when it's empty or below the posted purity, and otherwise pays
   a dollar for each whole 10 mg of its gold. A blanket with no gold is never paid for, and one of
   pure gold is never rejected.

@@ -1,4 +1,4 @@
-import test_tabs { css, wait }
+import test_tabs { BrowserTab, css, wait }
 import ./helpers { aim, dig_at, numbers, open_game, toss }
 import ./rules/diggings { Digging }
 
@@ -39,21 +39,55 @@ test "a high toss leaves purer gravel upwind" {
   expect purities == purities.sorted().reversed() and purities[0] > 70
 }
 
+// Expects the ledger to add up and to agree with the cards, and returns how many are in the air.
+fn check_the_counts(tab: BrowserTab, load: Int) -> Int {
+  figures = tab.texts(css(".ledger"))[0].words().list().filter_map(word => word.to_int())
+  expect figures.last() == load and figures.sum() == 2 * load
+  expect numbers(tab, ".blanket .count").sum() == figures[0]
+  expect numbers(tab, ".desert .count") == [figures[figures.size - 2]]
+  if figures.size == 4 { figures[1] } else { 0 }
+}
+
 test "the counts add up to the load at every moment of a toss" {
   tab = open_game()
   aim(tab, 500, 500)
   tab.click("Toss blanket 1")
   for _ in 0..20 {
     wait(250ms)
-    figures = tab.texts(css(".ledger"))[0].words().list().filter_map(word => word.to_int())
-    expect figures.last() == 550 and figures.sum() == 2 * 550
-    expect numbers(tab, ".blanket .count").sum() == figures[0]
-    expect numbers(tab, ".desert .count") == [figures[figures.size - 2]]
+    _ = check_the_counts(tab, 550)
   }
 
   // Each of the seven places rounds its gold down to a whole dollar.
   expect 1223 - 7 < numbers(tab, ".worth").sum() <= 1223
   expect numbers(tab, ".desert .count")[0] > 100
+}
+
+test "at each digging, the counts add up while part of the load is tossed again" {
+  set_time_limit(120s)
+  (digging, load) = each(
+    (Digging.flat, 550),
+    (Digging.gulch, 600),
+    (Digging.pass, 640),
+    (Digging.mesa, 680),
+    (Digging.wash, 720),
+  )
+  tab = open_game()
+  dig_at(tab, digging)
+  aim(tab, 400, 380)
+  toss(tab)
+  thrown = numbers(tab, ".blanket-4 .count")[0]
+  tab.click(css(".blanket-4"))
+  aim(tab, 800, 300)
+  tab.click("Toss blanket 4")
+  var in_the_air: List<Int> = [check_the_counts(tab, load)]
+  while tab.is_visible("In the air…") {
+    wait(250ms)
+    in_the_air.push(check_the_counts(tab, load))
+  }
+
+  expect in_the_air[0] == thrown and in_the_air.last() == 0
+  expect in_the_air == in_the_air.sorted().reversed()
+    and in_the_air.any(count => 0 < count < thrown)
 }
 
 test "pressing twice spends one toss" {

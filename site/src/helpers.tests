@@ -53,7 +53,8 @@ pub fn records(tab: BrowserTab) -> List<Text> {
 
 // Waits for a wind that holds at about 4.5 meters a second, which every digging has now and then.
 pub fn wait_for_a_steady_breeze(tab: BrowserTab) {
-  while not (42 <= numbers(tab, ".gauge strong")[0] <= 46 and tab.has_text(css(".trend"), "steady")) {
+  while not (42 <= numbers(tab, ".gauge strong")[0] <= 46
+      and tab.has_text(css(".trend"), "steady")) {
     wait(500ms)
   }
 }

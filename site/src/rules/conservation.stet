@@ -4,7 +4,7 @@ import ./grains { Grain }
 import ./round { Resting, Round, grains_at }
 
 // All that the page would find by looking on each blanket in turn, and then in the desert.
-spec fn count_everywhere(ground: [Resting]) -> Int {
+pub spec fn count_everywhere(ground: [Resting]) -> Int {
   blankets.sum(blanket => grains_at(ground, :blanket(blanket)).size)
     + grains_at(ground, :desert).size
 }
@@ -23,12 +23,25 @@ pub proof fn counts_equal_the_starting_load(round: Round, kind: Grain) {
   claim count_everywhere(round.ground) == round.load.size
   claim count_kind_everywhere(round.ground, kind) == round.load.count(grain => grain == kind)
 
+  each_grain_has_one_place(round.ground)
   each_grain_is_counted_once(round.ground, round.load, kind)
+}
+
+pub proof fn each_grain_has_one_place(ground: [Resting]) {
+  claim count_everywhere(ground) == ground.size
+
+  if ground.is_empty() { return }
+  last = ground.size - 1
+  each_grain_has_one_place(ground[..last])
+  prove every place: Place {
+    grains_at(ground, place).size
+      == grains_at(ground[..last], place).size
+        + (if place_at(ground[last].x) == place { 1 } else { 0 })
+  }
 }
 
 proof fn each_grain_is_counted_once(ground: [Resting], load: [Grain], kind: Grain) {
   require ground.size == load.size and every i in 0..load.size { ground[i].grain == load[i] }
-  claim count_everywhere(ground) == load.size
   claim count_kind_everywhere(ground, kind) == load.count(grain => grain == kind)
 
   if load.is_empty() { return }

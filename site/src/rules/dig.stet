@@ -1,16 +1,24 @@
-// A day's work: a round, tied to the digging that its load came from.
+// A day's work: a round, the digging that its load came from, and any toss that's in the air.
 import ./diggings { Digging }
-import ./field { Blanket }
+import ./field { Blanket, place_at }
 import ./flight { Aim, Luck, WindSpeed }
-import ./round { Round }
+import ./round { Round, tosses_per_load }
+import ./shower as showers { Shower }
 
-pub type Dig { pub readonly digging: Digging, pub readonly round: Round }
+pub type Dig {
+  pub readonly digging: Digging,
+  pub readonly round: Round,
+  pub readonly shower: Shower? = none,
+}
   // The round in play has the load and the posted purity of the digging that's named.
   claim @round.load == @digging.load() and @round.posted == @digging.posted
+  // Nothing is assayed while it's in the air.
+  claim @shower is none or @round.assay is none
   claim every method { @digging == old @digging }
 
 pub fn Dig.new(digging: Digging) -> Dig {
   claim result.digging == digging and result.round == Round(digging.load(), digging.posted)
+  claim result.shower is none
 
   Dig { digging, round: Round(digging.load(), digging.posted) }
 }
@@ -19,9 +27,22 @@ pub fn Dig.new(digging: Digging) -> Dig {
 pub fn Dig.toss(edit self, blanket: Blanket, aim: Aim, time: F64, lucks: [Luck]) -> Bool {
   require lucks.size == @round.load.size
   spec wind = (old @digging).weather().during_toss(time, aim.height)
-  claim (result, @round) == tossed(old @round, blanket, aim, wind, lucks)
+  claim if old @shower is none {
+    (result, @round) == tossed(old @round, blanket, aim, wind, lucks)
+  } else {
+    not result
+  }
 
-  @round.toss(blanket, aim, @digging.weather().during_toss(time, aim.height), lucks)
+  claim if result { @shower is not none } else { identical(self, old self) }
+
+  if @shower is not none { return false }
+  before = @round.ground
+  if not @round.toss(blanket, aim, @digging.weather().during_toss(time, aim.height), lucks) {
+    return false
+  }
+
+  @shower = Shower(before, @round.ground, blanket, aim, lucks)
+  true
 }
 
 // A claim can't call Round.toss itself, since that edits the round.
@@ -36,10 +57,48 @@ fn tossed(
   (is_thrown, round)
 }
 
+// The shower ends when its last grain is down.
+pub fn Dig.let_fall(edit self, seconds: F64) {
+  claim @round == old @round
+
+  if edit @shower is some(falling) { falling.advance(seconds) }
+  if @shower?.aloft_count() == 0 { @shower = none }
+}
+
+// For each grain of the load, whether it has yet to come down.
+pub fn Dig.aloft(self) -> List<Bool> {
+  @shower?.aloft(@round.load.size) else List.filled(@round.load.size, false)
+}
+
 pub fn Dig.send_to_assayer(edit self, blanket: Blanket) -> Bool {
-  claim result == (old @round.tosses_made == 8 and old @round.assay is none)
+  claim result == (old @round.tosses_made == 8 and old @round.assay is none and old @shower is none)
   claim if result { @round.assay?.blanket == blanket } else { identical(self, old self) }
   claim @round.ground == old @round.ground
 
-  @round.send_to_assayer(blanket)
+  @shower is none and @round.send_to_assayer(blanket)
+}
+
+pub type Phase = aiming | flying | choosing | assayed | bust
+
+pub fn Dig.phase(self) -> Phase {
+  spec is_waiting = @shower is none and @round.assay is none
+  spec has_gravel = any resting in @round.ground { place_at(resting.x) is :blanket(_) }
+
+  // A round ends with no assay just when every grain is lost. Otherwise there's a move to make.
+  claim (result == :bust) == (is_waiting and not has_gravel)
+  claim (result == :aiming) == (is_waiting and has_gravel and @round.tosses_made < 8)
+  claim (result == :choosing) == (is_waiting and has_gravel and @round.tosses_made == 8)
+  claim (result == :assayed) == (@round.assay is not none)
+
+  if @shower is not none {
+    :flying
+  } else if @round.assay is not none {
+    :assayed
+  } else if @round.ground.all(resting => place_at(resting.x) == :desert) {
+    :bust
+  } else if @round.tosses_made == tosses_per_load {
+    :choosing
+  } else {
+    :aiming
+  }
 }

@@ -46,7 +46,11 @@ pub spec fn gold_on(ground: [Resting], blanket: Blanket) -> Int {
 }
 
 pub spec fn weight_on(ground: [Resting], blanket: Blanket) -> Int {
-  ground.sum(resting => if place_at(resting.x) == :blanket(blanket) { resting.grain.weight() } else { 0 })
+  ground.sum(resting => if place_at(resting.x) == :blanket(blanket) {
+    resting.grain.weight()
+  } else {
+    0
+  })
 }
 
 // The load starts in a heap in the middle of the first blanket.

@@ -14,6 +14,10 @@ pub data Point { x: F64, altitude: F64 }
 pub data Arc { index: Size, from_x: F64, to_x: F64, peak: F64, peaks_at: F64, lands_at: F64 }
 
 pub type Shower { pub readonly arcs: List<Arc>, pub readonly seconds: F64 = 0.0 }
+  // The arcs are in the load's order, so no grain has two.
+  claim every later in 0..@arcs.size {
+    every earlier in 0..later { @arcs[earlier].index < @arcs[later].index }
+  }
 
 pub fn Shower.new(
   before: [Resting],
@@ -22,6 +26,15 @@ pub fn Shower.new(
   aim: Aim,
   lucks: [Luck],
 ) -> Shower {
+  // Only the thrown blanket's grains fly, and each is headed for where the round put it.
+  claim every arc in result.arcs {
+    arc.index < min(before.size, after.size)
+      and place_at(before[arc.index].x) == :blanket(blanket)
+      and identical(arc.to_x, F64(after[arc.index].x))
+  }
+
+  claim result.arcs.size == before.count(resting => place_at(resting.x) == :blanket(blanket))
+
   var arcs = List<Arc>()
   for index, resting in before {
     if place_at(resting.x) == :blanket(blanket) {
@@ -66,6 +79,11 @@ pub fn Shower.aloft_count(self) -> Int { @arcs.count(arc => @seconds < arc.lands
 
 // For each grain of the load, whether it has yet to come down.
 pub fn Shower.aloft(self, load_size: Size) -> List<Bool> {
+  claim result.size == load_size and result.count(is_aloft => is_aloft) == @aloft_count()
+  claim every i, is_aloft in result {
+    is_aloft == any arc in @arcs { arc.index == i and @seconds < arc.lands_at }
+  }
+
   var aloft = List.filled(load_size, false)
   for arc in @arcs { aloft[arc.index] = @seconds < arc.lands_at }
 

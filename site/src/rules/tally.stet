@@ -1,6 +1,6 @@
 // What the prospector can tell by looking at the ground.
 import ./assay
-import ./field { Blanket, blankets }
+import ./field { Blanket, Place, blankets, place_at }
 import ./grains { Grain, total_weight }
 import ./round { Resting, grains_at }
 
@@ -12,7 +12,17 @@ pub data Tally {
   would_pass: Bool,
 }
 
+pub spec fn count_down_at(ground: [Resting], aloft: [Bool], place: Place) -> Int {
+  range_list(0, ground.size).count(i => aloft.get(i) == false and place_at(ground[i].x) == place)
+}
+
 pub fn landed(ground: [Resting], aloft: [Bool]) -> List<Resting> {
+  require aloft.size == ground.size
+  claim result.size + aloft.count(is_aloft => is_aloft) == ground.size
+  claim every place: Place {
+    result.count(it => place_at(it.x) == place) == count_down_at(ground, aloft, place)
+  }
+
   var seen = List<Resting>()
   for i, resting in ground {
     if not aloft[i] { seen.push(resting) }
@@ -32,6 +42,9 @@ pub fn Tally.new(seen: [Resting], blanket: Blanket, posted: assay.PostedPurity) 
 }
 
 pub fn of_each_blanket(seen: [Resting], posted: assay.PostedPurity) -> List<Tally> {
+  claim result.sum(it => it.grains.size)
+    == blankets.sum(blanket => grains_at(seen, :blanket(blanket)).size)
+
   blankets.map(blanket => Tally(seen, blanket, posted))
 }
 

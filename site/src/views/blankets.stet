@@ -8,12 +8,12 @@ pub view Cards() {
   <section class="cards" aria-label="The blankets">
     <div class="desert">
       <span class="name">"Lost to the desert"</span>
-      <span class="count">{game.lost.size.with_noun("grain", "grains")}</span>
+      <span class="count">{game.survey.lost.size.with_noun("grain", "grains")}</span>
       if not game.digging.is_dark() {
-        <span class="worth">"${assay.worth(game.lost).with_commas()} in gold"</span>
+        <span class="worth">"${assay.worth(game.survey.lost).with_commas()} in gold"</span>
       }
     </div>
-    for tally in game.tallies { <Card tally={tally}/> }
+    for tally in game.survey.tallies { <Card tally={tally}/> }
   </section>
 }
 
@@ -77,11 +77,9 @@ pub view Makeup(sample: List<Grain>) {
 
 // Each figure is counted by itself, so that the player can see that they add up.
 pub view Ledger() {
-  live on_blankets = game.tallies.sum(tally => tally.grains.size)
-
   <p class="ledger">
-    "{@on_blankets} on blankets + "
-    if game.shower is some(shower) { "{shower.aloft_count()} in the air + " }
-    "{game.lost.size} lost = {game.round.load.size} grains"
+    "{game.survey.on_blankets} on blankets + "
+    if game.phase == :flying { "{game.survey.in_the_air} in the air + " }
+    "{game.survey.lost.size} lost = {game.round.load.size} grains"
   </p>
 }

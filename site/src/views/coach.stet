@@ -30,7 +30,7 @@ fn sorting_advice() -> Text {
     return "Real gold is small and lands short. The big lumps are pyrite, and so is most of what flies far."
   }
 
-  if tally.best_to_sell(game.tallies) is some(best) {
+  if tally.best_to_sell(game.survey.tallies) is some(best) {
     "Blanket {best.blanket} would fetch ${best.worth.with_commas()}. Toss another so that its gold lands there and its pyrite flies past."
   } else {
     "No blanket is {game.round.posted}% pure yet. Choose a rich one, and toss it high so that its gold lands on a clean blanket."
