@@ -33,6 +33,16 @@ load's gold earns two, and seven tenths earns three.
 - The load starts on blanket 1. If every grain is lost, the round ends with no assay.
 - While a toss plays out, the page counts its grains as "in the air".
 
+## What moonlight hides
+
+Until the assay, nothing at Moonlight Wash says which grains are gold and which are pyrite, what any
+blanket or the desert's share is worth, how pure a blanket is, or whether it would pass. That goes
+for the picture, the sounds, the cards, the advice and the blanket that's offered next.
+
+The player still gets each grain's size and true flight, the forecast with gold and pyrite as one
+mound, and the whole load's worth. A card gives its count, its glitter's mean width, and the
+glitter's share of the weight. That share and the mound go by true weights, so they're a fair clue.
+
 ## What's proved
 
 The rules are in site/src/rules. For any load, aim, wind and luck:
@@ -52,6 +62,10 @@ The rules are in site/src/rules. For any load, aim, wind and luck:
   a dollar for each whole 10 mg of its gold. A blanket with no gold is never paid for, and one of
   pure gold is never rejected.
 - The tally behind a blanket's card promises just what the assayer would do.
+- At Moonlight Wash, turning any gold on the ground into pyrite, or pyrite into gold, changes nothing
+  that the cards, the ledger and the advice are given, apart from the glitter's share of the weight.
+  Nor does it change which blanket is offered next.
+- The blanket that's offered next is never empty, and one is offered if any has gravel.
 - With the same luck, a grain that's at least as large and as dense as another drifts no farther,
   and pyrite lands exactly where gold does if it's 3.8 times as wide.
 - Collecting a round's pay keeps the better of it and the old record at the digging that the load

@@ -7,9 +7,8 @@ import ./rules/field { Blanket }
 import ./rules/flight { Aim, Luck }
 import ./rules/forecast
 import ./rules/fortune as fortunes { Fortune }
-import ./rules/round as rounds { grains_at, tosses_per_load }
+import ./rules/round as rounds { grains_at }
 import ./rules/survey as surveys { Survey }
-import ./rules/tally
 import ./rules/wind
 
 const first_aim = Aim { stand: 180, height: 380 }
@@ -27,11 +26,11 @@ pub live fortune = @saved_fortune.value
 pub live digging = @dig.digging
 pub live round = @dig.round
 pub live wind_speed = wind.to_wind_speed(@digging.weather().speed_at(@time))
-pub live tosses_left = tosses_per_load - @round.tosses_made
+pub live tosses_left = @dig.tosses_left()
 pub live shower = @dig.shower
 pub live aloft = @dig.aloft()
 pub live survey = Survey(@dig)
-pub live chosen_tally = @survey.tallies[@chosen - 1]
+pub live chosen_heap = @survey.heaps[@chosen - 1]
 live shovelful = grains_at(@round.ground, :blanket(@chosen))
 pub live mounds = forecast.mounds(@shovelful, @aim, @wind_speed, @digging)
 
@@ -94,13 +93,5 @@ fn advance(seconds: F64) {
   @time += seconds
   if @phase != :flying { return }
   @dig.let_fall(seconds)
-  if @phase != :flying { @chosen = suggestion() else @chosen }
-}
-
-fn suggestion() -> Blanket? {
-  if @digging.is_dark() {
-    return tally.suggest_in_the_dark(@survey.tallies, @tosses_left > 0)
-  }
-
-  tally.suggest(@survey.tallies, @tosses_left > 0)
+  if @phase != :flying { @chosen = @survey.suggestion else @chosen }
 }

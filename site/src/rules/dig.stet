@@ -23,6 +23,8 @@ pub fn Dig.new(digging: Digging) -> Dig {
   Dig { digging, round: Round(digging.load(), digging.posted) }
 }
 
+pub fn Dig.tosses_left(self) -> Int { tosses_per_load - @round.tosses_made }
+
 // Throws a blanket at `time` on the wind's clock. Returns false if it can't.
 pub fn Dig.toss(edit self, blanket: Blanket, aim: Aim, time: F64, lucks: [Luck]) -> Bool {
   require lucks.size == @round.load.size

@@ -1,8 +1,8 @@
-// What the prospector can tell by looking at the ground.
+// What's really on each blanket. survey.stet decides how much of that the player is told.
 import ./assay
 import ./field { Blanket, Place, blankets, place_at }
-import ./grains { Grain, total_weight }
-import ./round { Resting, grains_at }
+import ./grains { Grain, total_weight, weight_of }
+import ./round { Assay, Resting, grains_at, is_fair }
 
 pub data Tally {
   key blanket: Blanket,
@@ -19,6 +19,7 @@ pub spec fn count_down_at(ground: [Resting], aloft: [Bool], place: Place) -> Int
 pub fn landed(ground: [Resting], aloft: [Bool]) -> List<Resting> {
   require aloft.size == ground.size
   claim result.size + aloft.count(is_aloft => is_aloft) == ground.size
+  claim if not aloft.has(true) { result == ground }
   claim every place: Place {
     result.count(it => place_at(it.x) == place) == count_down_at(ground, aloft, place)
   }
@@ -35,13 +36,21 @@ pub fn Tally.new(seen: [Resting], blanket: Blanket, posted: assay.PostedPurity) 
   // A tally promises just what the assayer would do.
   claim assay.judge(grains_at(seen, :blanket(blanket)), posted)
     == if result.would_pass { :paid(result.worth) } else { :rejected }
+  claim is_fair(
+    Assay { blanket, verdict: if result.would_pass { :paid(result.worth) } else { :rejected } },
+    seen,
+    posted,
+  )
 
   grains = grains_at(seen, :blanket(blanket))
   (purity, worth) = (assay.purity(grains), assay.worth(grains))
+  prove weight_of(grains, :gold) == round.gold_on(seen, blanket)
+  prove total_weight(grains) == round.weight_on(seen, blanket)
   Tally { blanket, grains, purity, worth, would_pass: purity >= posted }
 }
 
 pub fn of_each_blanket(seen: [Resting], posted: assay.PostedPurity) -> List<Tally> {
+  claim result.size == 6 and every i in 0..6 { result[i] == Tally(seen, i + 1, posted) }
   claim result.sum(it => it.grains.size)
     == blankets.sum(blanket => grains_at(seen, :blanket(blanket)).size)
 
@@ -49,12 +58,25 @@ pub fn of_each_blanket(seen: [Resting], posted: assay.PostedPurity) -> List<Tall
 }
 
 pub fn best_to_sell(tallies: [Tally]) -> Tally? {
+  claim if result is some(best) { tallies.has(best) and best.would_pass }
+  claim every it in tallies {
+    if it.would_pass { result is some(best) and best.worth >= it.worth }
+  }
+
   tallies.filter(tally => tally.would_pass).max_by(tally => tally.worth)
 }
 
 // The blanket to offer next. While there are tosses left, that's the richest apart from the best
 // one to sell, so that a hasty player doesn't scatter it.
 pub fn suggest(tallies: [Tally], has_tosses_left: Bool) -> Blanket? {
+  claim if result is some(blanket) {
+    any it in tallies {
+      it.blanket == blanket and (it.would_pass or it.grains.size > 0)
+    }
+  } else {
+    every it in tallies { it.grains.is_empty() }
+  }
+
   keeper = best_to_sell(tallies)?.blanket
   if keeper is not none and not has_tosses_left { return keeper }
   loaded = tallies.filter(tally => not tally.grains.is_empty())
@@ -66,8 +88,18 @@ pub fn suggest(tallies: [Tally], has_tosses_left: Bool) -> Blanket? {
 pub data Glitter { percent: Int, millimeters: F64 }
 
 pub fn Tally.glitter(self) -> Glitter? {
+  spec count = @grains.count(grain => grain.mineral != :dust)
+  spec widths = @grains.filter(grain => grain.mineral != :dust).sum(grain => Int(grain.size))
+  claim (result is none) == (count == 0)
+  claim if result is some(it) { identical(it.millimeters, F64(widths) / F64(count) / 10.0) }
+  claim if result is some(it) {
+    it.percent
+      == (weight_of(@grains, :gold) + weight_of(@grains, :pyrite)) * 100 / total_weight(@grains)
+  }
+
   shiny = @grains.filter(grain => grain.mineral != :dust)
   if shiny.is_empty() { return none }
+  prove total_weight(shiny) == weight_of(@grains, :gold) + weight_of(@grains, :pyrite)
   Glitter {
     percent: total_weight(shiny) * 100 / total_weight(@grains),
     millimeters: F64(shiny.sum(grain => Int(grain.size))) / F64(shiny.size) / 10.0,
@@ -76,7 +108,16 @@ pub fn Tally.glitter(self) -> Glitter? {
 
 // The usual suggestion would give the gold away, so this guesses that the best blanket is the one
 // that's farthest upwind.
-pub fn suggest_in_the_dark(tallies: [Tally], has_tosses_left: Bool) -> Blanket? {
-  loaded = tallies.filter(tally => not tally.grains.is_empty())
-  loaded.get(if has_tosses_left and loaded.size > 1 { 1 } else { 0 })?.blanket
+pub fn suggest_in_the_dark(loaded: [Blanket], has_tosses_left: Bool) -> Blanket? {
+  claim if result is some(blanket) { loaded.has(blanket) } else { loaded.is_empty() }
+
+  loaded.get(if has_tosses_left and loaded.size > 1 { 1 } else { 0 })
+}
+
+pub fn loaded_blankets(seen: [Resting]) -> List<Blanket> {
+  claim every blanket: Blanket {
+    result.has(blanket) == (grains_at(seen, :blanket(blanket)).size > 0)
+  }
+
+  blankets.filter(blanket => grains_at(seen, :blanket(blanket)).size > 0)
 }

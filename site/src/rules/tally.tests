@@ -31,5 +31,6 @@ test "in the dark, gold and pyrite are measured together at their true weights" 
   tallies = of_each_blanket(ground + [lying(:dust, 50, 3)], 70)
   expect tallies[2].glitter() == Glitter { percent: 81, millimeters: 4.0 }
   expect tallies[5].glitter() is none
-  expect suggest_in_the_dark(tallies, true) == 3 and suggest_in_the_dark(tallies, false) == 2
+  loaded = loaded_blankets(ground)
+  expect suggest_in_the_dark(loaded, true) == 3 and suggest_in_the_dark(loaded, false) == 2
 }

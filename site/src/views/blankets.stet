@@ -1,42 +1,40 @@
 // A card under each blanket that tells what's on it, and one for the desert.
 import ../game
-import ../rules/assay
 import ../rules/grains { Grain, Mineral, total_weight, weight_of }
-import ../rules/tally as tallies { Tally }
+import ../rules/survey { Heap }
+import ../rules/tally as tallies { Glitter, Tally }
 
 pub view Cards() {
   <section class="cards" aria-label="The blankets">
     <div class="desert">
       <span class="name">"Lost to the desert"</span>
-      <span class="count">{game.survey.lost.size.with_noun("grain", "grains")}</span>
-      if not game.digging.is_dark() {
-        <span class="worth">"${assay.worth(game.survey.lost).with_commas()} in gold"</span>
+      <span class="count">{game.survey.lost.with_noun("grain", "grains")}</span>
+      if game.survey.lost_worth is some(worth) {
+        <span class="worth">"${worth.with_commas()} in gold"</span>
       }
     </div>
-    for tally in game.survey.tallies { <Card tally={tally}/> }
+    for heap in game.survey.heaps { <Card heap={heap}/> }
   </section>
 }
 
 // Space chooses the card that has the focus, and tosses it once it's chosen.
-view Card(tally: Tally) {
-  live is_pure_enough = tally.would_pass and not game.digging.is_dark()
+view Card(heap: Heap) {
+  live is_pure_enough = heap.reading is :by_daylight(tally) and tally.would_pass
 
   <button
-    class="plain blanket blanket-{tally.blanket}"
+    class="plain blanket blanket-{heap.blanket}"
     class.passes={@is_pure_enough}
-    aria-pressed={game.chosen == tally.blanket and game.phase is not :flying | :bust}
-    disabled={tally.grains.is_empty() or not game.can_choose}
-    on.click={game.choose(tally.blanket)}
-    on.keydown.space={if game.chosen != tally.blanket { event.stop_propagation() }}
+    aria-pressed={game.chosen == heap.blanket and game.phase is not :flying | :bust}
+    disabled={heap.count == 0 or not game.can_choose}
+    on.click={game.choose(heap.blanket)}
+    on.keydown.space={if game.chosen != heap.blanket { event.stop_propagation() }}
   >
-    <span class="name">"Blanket {tally.blanket}"</span>
-    <span class="count">{tally.grains.size.with_noun("grain", "grains")}</span>
-    if not tally.grains.is_empty() {
-      if game.digging.is_dark() {
-        <ByMoonlight tally={tally}/>
-      } else {
-        <ByDaylight tally={tally}/>
-      }
+    <span class="name">"Blanket {heap.blanket}"</span>
+    <span class="count">{heap.count.with_noun("grain", "grains")}</span>
+    match heap.reading {
+      :empty => {}
+      :by_daylight(tally) => <ByDaylight tally={tally}/>
+      :by_moonlight(glitter) => <ByMoonlight glitter={glitter}/>
     }
   </button>
 }
@@ -48,15 +46,15 @@ view ByDaylight(tally: Tally) {
   if tally.would_pass { <span class="pass">"Passes"</span> }
 }
 
-view ByMoonlight(tally: Tally) {
-  live percent = tally.glitter()?.percent else 0
+view ByMoonlight(glitter: Glitter?) {
+  live percent = glitter?.percent else 0
 
   <strong class="purity">"{@percent}% " <small>"glitter"</small></strong>
   <span class="makeup share-dust" aria-hidden="true">
     <span class="share-gold" style.width="{@percent}%"></span>
   </span>
-  if tally.glitter() is some(glitter) {
-    <span class="worth">"Averages {glitter.millimeters.to_fixed(1)} mm"</span>
+  if glitter is some(shiny) {
+    <span class="worth">"Averages {shiny.millimeters.to_fixed(1)} mm"</span>
   }
 }
 
@@ -80,6 +78,6 @@ pub view Ledger() {
   <p class="ledger">
     "{game.survey.on_blankets} on blankets + "
     if game.phase == :flying { "{game.survey.in_the_air} in the air + " }
-    "{game.survey.lost.size} lost = {game.round.load.size} grains"
+    "{game.survey.lost} lost = {game.round.load.size} grains"
   </p>
 }

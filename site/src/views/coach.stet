@@ -2,7 +2,6 @@
 import ../game
 import ../grip
 import ../rules/diggings
-import ../rules/tally
 
 pub view Coach() {
   <p class="coach" role="status">{advice()}</p>
@@ -30,7 +29,7 @@ fn sorting_advice() -> Text {
     return "Real gold is small and lands short. The big lumps are pyrite, and so is most of what flies far."
   }
 
-  if tally.best_to_sell(game.survey.tallies) is some(best) {
+  if game.survey.best_to_sell is some(best) {
     "Blanket {best.blanket} would fetch ${best.worth.with_commas()}. Toss another so that its gold lands there and its pyrite flies past."
   } else {
     "No blanket is {game.round.posted}% pure yet. Choose a rich one, and toss it high so that its gold lands on a clean blanket."
@@ -38,13 +37,11 @@ fn sorting_advice() -> Text {
 }
 
 fn selling_advice() -> Text {
-  chosen = game.chosen_tally
-  outlook = if game.digging.is_dark() {
-    "Only the assay can tell what’s really gold."
-  } else if chosen.would_pass {
-    "Blanket {chosen.blanket} would fetch ${chosen.worth.with_commas()}."
-  } else {
-    "Blanket {chosen.blanket} would be rejected."
+  outlook = match game.chosen_heap.reading {
+    :by_moonlight(_) => "Only the assay can tell what’s really gold."
+    :by_daylight(tally) if tally.would_pass =>
+      "Blanket {game.chosen} would fetch ${tally.worth.with_commas()}."
+    :by_daylight(_) | :empty => "Blanket {game.chosen} would be rejected."
   }
 
   "That’s eight tosses. Choose one blanket for the assayer. {outlook}"

@@ -1,0 +1,67 @@
+// What the page may show at Moonlight Wash before the assay.
+import test_tabs { BrowserTab, css }
+import ./helpers { aim, dig_at, numbers, open_game, records, toss, wait_for_a_steady_breeze }
+import ./rules/diggings { Digging }
+
+with test_tabs
+
+const sorting_advice =
+  "Real gold is small and lands short. The big lumps are pyrite, and so is most of what flies far."
+
+const selling_advice = "That’s eight tosses. Choose one blanket for the assayer. Only the assay can tell what’s really gold."
+
+// The parts of a card that go by its true gold.
+const giveaways = [".passes", ".pass", ".share-pyrite", ".mark", ".desert .worth"]
+
+fn expect_no_hint(tab: BrowserTab, advice: Str) {
+  expect tab.texts(css(".coach")) == [advice]
+  expect giveaways.all(part => tab.count(css(".cards {part}")) == 0)
+  expect not tab.has_text(css(".cards"), "$") and not tab.has_text(css(".cards"), "pure")
+  for blanket in 1..=6 {
+    classes = tab.attribute(css(".blanket-{blanket}"), "class") else ""
+    expect classes == "plain blanket blanket-{blanket}"
+  }
+}
+
+test "by day, the cards have all that moonlight hides" {
+  tab = open_game()
+  toss(tab)
+  expect giveaways.all(part => tab.count(css(".cards {part}")) > 0)
+  expect tab.has_text(css(".cards"), "$") and tab.has_text(css(".cards"), "pure")
+  expect tab.texts(css(".passes .name")) == ["Blanket 1"]
+}
+
+test "by moonlight, nothing shows that a blanket would pass until it's paid for" {
+  set_time_limit(120s)
+  tab = open_game()
+  dig_at(tab, :wash)
+  wait_for_a_steady_breeze(tab)
+  toss(tab)
+  aim(tab, 820, 50)
+  for _ in 1..8 {
+    expect_no_hint(tab, sorting_advice)
+    tab.click(css(".blanket-5"))
+    toss(tab)
+  }
+
+  for blanket in [5, 1] {
+    tab.click(css(".blanket-{blanket}"))
+    expect_no_hint(tab, selling_advice)
+  }
+
+  tab.click("Assay blanket 1")
+  paid = numbers(tab, ".stamp")[0]
+  expect tab.texts(css("dialog footer button")) == ["Dig here again"]
+  tab.click("Dig here again")
+  expect records(tab) == ["", "", "", "", "Best ${paid.with_commas()}"]
+}
+
+// This toss leaves nearly all of the gold on blanket 1, and spills a little dust onto blanket 2.
+test "the next blanket is offered by its gold by day, and by its place by moonlight" {
+  (digging, offer) = each((Digging.flat, "Toss blanket 1"), (Digging.wash, "Toss blanket 2"))
+  tab = open_game()
+  dig_at(tab, digging)
+  aim(tab, 240, 50)
+  toss(tab)
+  expect tab.texts(css(".go")) == [offer]
+}
