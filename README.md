@@ -65,6 +65,9 @@ The rules are in site/src/rules. For any load, aim, wind and luck:
 - At Moonlight Wash, turning any gold on the ground into pyrite, or pyrite into gold, changes nothing
   that the cards, the ledger and the advice are given, apart from the glitter's share of the weight.
   Nor does it change which blanket is offered next.
+- The grains that the picture and the sounds are given have their true places and sizes, and their
+  true minerals except at Moonlight Wash, where all pyrite is given as gold. The compiler keeps the
+  real round and load inside rules/, and a blanket's real grains come out only with its verdict.
 - The blanket that's offered next is never empty, and one is offered if any has gravel.
 - With the same luck, a grain that's at least as large and as dense as another drifts no farther,
   and pyrite lands exactly where gold does if it's 3.8 times as wide.

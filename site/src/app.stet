@@ -55,7 +55,9 @@ view Page() {
     <Cards/>
     <Controls/>
     <footer><Ledger/><Legend/></footer>
-    if game.round.assay is some(report) { <Certificate report={report}/> }
+    if game.report is some(report) {
+      <Certificate report={report.assay} sample={report.sample}/>
+    }
     if @shows_territory { <Territory on.close={close_dialogs()}/> }
     if @shows_help { <Help on.close={close_dialogs()}/> }
     <tooltips.Tooltips/>

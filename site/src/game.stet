@@ -5,9 +5,8 @@ import ./rules/dig as digs { Dig }
 import ./rules/diggings { Digging }
 import ./rules/field { Blanket }
 import ./rules/flight { Aim, Luck }
-import ./rules/forecast
 import ./rules/fortune as fortunes { Fortune }
-import ./rules/round as rounds { grains_at }
+import ./rules/round { tosses_per_load }
 import ./rules/survey as surveys { Survey }
 import ./rules/wind
 
@@ -24,15 +23,17 @@ live saved_fortune = storage.slot("fortune", Fortune())
 pub live fortune = @saved_fortune.value
 
 pub live digging = @dig.digging
-pub live round = @dig.round
+pub live load_size = @digging.load_size()
+pub live ground = @dig.ground_as_seen()
+pub live report = @dig.report()
 pub live wind_speed = wind.to_wind_speed(@digging.weather().speed_at(@time))
 pub live tosses_left = @dig.tosses_left()
+pub live has_begun = @tosses_left < tosses_per_load
 pub live shower = @dig.shower
 pub live aloft = @dig.aloft()
 pub live survey = Survey(@dig)
 pub live chosen_heap = @survey.heaps[@chosen - 1]
-live shovelful = grains_at(@round.ground, :blanket(@chosen))
-pub live mounds = forecast.mounds(@shovelful, @aim, @wind_speed, @digging)
+pub live mounds = @dig.mounds(@chosen, @aim, @wind_speed)
 
 pub live phase = @dig.phase()
 pub live can_choose = @phase is :aiming | :choosing
@@ -44,7 +45,7 @@ pub fn start(place: Digging) {
 }
 
 pub fn choose(blanket: Blanket) {
-  if @can_choose and @round.has_grains_on(blanket) { @chosen = blanket }
+  if @can_choose and @survey.heaps[blanket - 1].count > 0 { @chosen = blanket }
 }
 
 pub fn take_aim(stand: Int, height: Int) {
@@ -58,7 +59,7 @@ pub fn take_aim(stand: Int, height: Int) {
 pub fn toss() {
   if @phase != :aiming { return }
   var rng = random.new(Random.below(1_000_000_000))
-  lucks = @round.load.map(_ => Luck.draw(edit rng))
+  lucks = List.filled_by(@load_size, _ => Luck.draw(edit rng))
   _ = @dig.toss(@chosen, @aim, @time, lucks)
 }
 

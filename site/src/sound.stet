@@ -72,10 +72,10 @@ task hear_tosses {
 fn patter(shower: Shower, since: F64) {
   landed = shower.arcs
     .filter(arc => since < arc.lands_at <= shower.seconds)
-    .map(arc => game.round.load[arc.index])
+    .map(arc => game.ground[arc.index].grain)
   if landed.is_empty() { return }
   hiss(3200.0, min(0.04 * F64(landed.size).sqrt(), 0.3), 0.14)
-  if landed.first_where(grain => game.digging.looks_like(grain.mineral) == :gold) is some(nugget) {
+  if landed.first_where(grain => grain.mineral == :gold) is some(nugget) {
     ring(52_000.0 / F64(nugget.size), 0.04, 0.0, 0.25)
   }
 }
@@ -83,7 +83,7 @@ fn patter(shower: Shower, since: F64) {
 task hear_the_verdict {
   run while game.phase == :assayed
 
-  tune: List<F64> = if game.round.assay?.verdict == :rejected {
+  tune: List<F64> = if game.report?.assay.verdict == :rejected {
     [196.0, 147.0]
   } else {
     [523.0, 659.0, 784.0, 1047.0]

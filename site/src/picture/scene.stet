@@ -1,7 +1,6 @@
 // Paints the game in two layers: what stays still, and what changes on each frame.
 import browser
 import ../game
-import ../rules/grains { Grain }
 import ../rules/wind
 import ./breeze
 import ./desert
@@ -99,17 +98,13 @@ fn draw_prospector(pen: Pen, frame: Frame, x: F64) {
 }
 
 fn draw_gravel(pen: Pen, frame: Frame) {
-  for index, resting in game.round.ground {
+  for index, resting in game.ground {
     if game.aloft[index] { continue }
-    gravel.draw_resting(pen, frame, index, as_seen(resting.grain), F64(resting.x), game.time)
+    gravel.draw_resting(pen, frame, index, resting.grain, F64(resting.x), game.time)
   }
 
   shower = game.shower else return
   for arc in shower.arcs {
-    gravel.draw_flying(pen, frame, as_seen(game.round.load[arc.index]), arc, shower.seconds)
+    gravel.draw_flying(pen, frame, game.ground[arc.index].grain, arc, shower.seconds)
   }
-}
-
-fn as_seen(grain: Grain) -> Grain {
-  Grain { ..grain, mineral: game.digging.looks_like(grain.mineral) }
 }

@@ -2,12 +2,15 @@
 import ./diggings { Digging }
 import ./field { Blanket, place_at }
 import ./flight { Aim, Luck, WindSpeed }
-import ./round { Round, tosses_per_load }
+import ./forecast { Mound }
+import ./grains { Grain }
+import ./round { Assay, Resting, Round, grains_at, tosses_per_load }
 import ./shower as showers { Shower }
 
 pub type Dig {
   pub readonly digging: Digging,
-  pub readonly round: Round,
+  // This tells gold from pyrite, so the page can only see it through the functions in this folder.
+  internal readonly round: Round,
   pub readonly shower: Shower? = none,
 }
   // The round in play has the load and the posted purity of the digging that's named.
@@ -78,6 +81,39 @@ pub fn Dig.send_to_assayer(edit self, blanket: Blanket) -> Bool {
   claim @round.ground == old @round.ground
 
   @shower is none and @round.send_to_assayer(blanket)
+}
+
+// Where each grain lies or will land, and what the prospector takes it for.
+pub fn Dig.ground_as_seen(self) -> List<Resting> {
+  claim result.size == @round.ground.size
+  claim every i, truth in @round.ground {
+    is_disguised = @digging == :wash and truth.grain.mineral == :pyrite
+    result[i].x == truth.x
+      and result[i].grain.size == truth.grain.size
+      and result[i].grain.mineral == if is_disguised { :gold } else { truth.grain.mineral }
+  }
+
+  @round.ground.map(it => Resting {
+    ..it,
+    grain: Grain { ..it.grain, mineral: @digging.looks_like(it.grain.mineral) },
+  })
+}
+
+pub fn Dig.mounds(self, blanket: Blanket, aim: Aim, wind: WindSpeed) -> List<Mound> {
+  forecast.mounds(grains_at(@round.ground, :blanket(blanket)), aim, wind, @digging)
+}
+
+// A verdict, and what its blanket's grains really are.
+pub data Report { assay: Assay, sample: List<Grain> }
+
+pub fn Dig.report(self) -> Report? {
+  claim result?.assay == @round.assay
+  claim if result is some(it) {
+    it.sample == grains_at(@round.ground, :blanket(it.assay.blanket))
+  }
+
+  assay = try @round.assay
+  Report { assay, sample: grains_at(@round.ground, :blanket(assay.blanket)) }
 }
 
 pub type Phase = aiming | flying | choosing | assayed | bust

@@ -30,7 +30,7 @@ pub fn Digging.looks_like(self, mineral: Mineral) -> Mineral {
 }
 
 // A digging always gives the same load, so that one day's pay can be compared with another's.
-pub fn Digging.load(self) -> List<Grain> {
+internal fn Digging.load(self) -> List<Grain> {
   var load = match self {
     :flat => seam(:gold, 100, 14, 24) + seam(:pyrite, 170, 24, 48) + seam(:dust, 280, 14, 56)
     :gulch => seam(:gold, 140, 13, 24) + seam(:pyrite, 190, 26, 53) + seam(:dust, 270, 14, 56)
@@ -43,6 +43,11 @@ pub fn Digging.load(self) -> List<Grain> {
   rng.shuffle(edit load)
   load
 }
+
+pub fn Digging.load_size(self) -> Size { @load().size }
+
+// What all the gold in a load is worth.
+pub fn Digging.riches(self) -> Int { assay.worth(@load()) }
 
 // Grains of one mineral, with more small ones than large.
 fn seam(mineral: Mineral, count: Size, smallest: GrainSize, largest: GrainSize) -> List<Grain> {

@@ -1,6 +1,5 @@
 // What's kept between visits: the best pay from each digging.
 import json { Json }
-import ./assay
 import ./dig { Dig }
 import ./diggings { Digging }
 import ./round { gold_on, weight_on }
@@ -54,5 +53,5 @@ test "a fortune adds up the best day at each digging" {
 }
 
 test "a record has room for all the gold in any load" {
-  expect Pay.of(assay.worth(each(Digging.all).load())) is not none
+  expect Pay.of(each(Digging.all).riches()) is not none
 }

@@ -25,7 +25,7 @@ pub data Survey {
 
 pub fn Survey.new(dig: Dig) -> Survey {
   // At every moment of every toss, the figures add up to the digging's load.
-  claim result.on_blankets + result.in_the_air + result.lost == dig.digging.load().size
+  claim result.on_blankets + result.in_the_air + result.lost == dig.digging.load_size()
   claim result.on_blankets == result.heaps.sum(heap => heap.count)
   claim if dig.shower is none { result.in_the_air == 0 }
 

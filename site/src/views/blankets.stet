@@ -69,7 +69,7 @@ pub view Makeup(sample: List<Grain>) {
         style.width="{100.0 * F64(weight_of(sample, mineral)) / @total}%"
       ></span>
     }
-    <span class="mark" style.left="{game.round.posted}%"></span>
+    <span class="mark" style.left="{game.digging.posted}%"></span>
   </span>
 }
 
@@ -78,6 +78,6 @@ pub view Ledger() {
   <p class="ledger">
     "{game.survey.on_blankets} on blankets + "
     if game.phase == :flying { "{game.survey.in_the_air} in the air + " }
-    "{game.survey.lost} lost = {game.round.load.size} grains"
+    "{game.survey.lost} lost = {game.load_size} grains"
   </p>
 }

@@ -5,7 +5,7 @@ import widgets/dialog
 import ../game
 import ../rules/assay
 import ../rules/grains { Grain, Mineral, count_of, weight_of }
-import ../rules/round { Assay, grains_at }
+import ../rules/round { Assay }
 import ../rules/stars
 import ./blankets { Makeup }
 import ./rating { Stars }
@@ -13,9 +13,8 @@ import ./rating { Stars }
 pub data Finding { mineral: Text, grains: Int, weight: Text }
 pub Finding is fields.Fields
 
-pub view Certificate(report: Assay) {
+pub view Certificate(report: Assay, sample: List<Grain>) {
   var is_open = true
-  live sample = grains_at(game.round.ground, :blanket(report.blanket))
 
   if not @is_open { return }
   <dialog.Dialog
@@ -26,11 +25,11 @@ pub view Certificate(report: Assay) {
     // The focus starts here, so that a key which is still held doesn't press a button.
     <h2 tabindex="-1" autofocus>"Certificate of Assay"</h2>
     <p class="origin">"Blanket {report.blanket}, from {game.digging.title}"</p>
-    <Findings sample={@sample}/>
-    <Makeup sample={@sample}/>
+    <Findings sample={sample}/>
+    <Makeup sample={sample}/>
     <p class="fineness">
-      <strong>"{assay.purity(@sample)}% gold"</strong>
-      " by weight, against a posted {game.round.posted}%"
+      <strong>"{assay.purity(sample)}% gold"</strong>
+      " by weight, against a posted {game.digging.posted}%"
     </p>
     match report.verdict {
       :paid(dollars) => <Payment dollars={dollars}/>
@@ -66,7 +65,7 @@ view Findings(sample: List<Grain>) {
 }
 
 view Payment(dollars: Int) {
-  live riches = assay.worth(game.round.load)
+  live riches = game.digging.riches()
 
   <p class="stamp">"Paid ${dollars.with_commas()}"</p>
   <p class="rating"><Stars count={stars.earned(dollars, @riches)}/></p>

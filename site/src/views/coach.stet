@@ -10,7 +10,7 @@ pub view Coach() {
 fn advice() -> Text {
   match game.phase {
     :aiming if grip.is_armed => "Let go to toss, or slide down to the blankets to call it off."
-    :aiming if game.round.tosses_made == 0 => opening_advice()
+    :aiming if not game.has_begun => opening_advice()
     :aiming => sorting_advice()
     :flying => "The wind does the washing…"
     :choosing => selling_advice()
@@ -32,7 +32,7 @@ fn sorting_advice() -> Text {
   if game.survey.best_to_sell is some(best) {
     "Blanket {best.blanket} would fetch ${best.worth.with_commas()}. Toss another so that its gold lands there and its pyrite flies past."
   } else {
-    "No blanket is {game.round.posted}% pure yet. Choose a rich one, and toss it high so that its gold lands on a clean blanket."
+    "No blanket is {game.digging.posted}% pure yet. Choose a rich one, and toss it high so that its gold lands on a clean blanket."
   }
 }
 

@@ -6,7 +6,7 @@ pub view Masthead(children: view()) {
     <h1>"Gold " <small>"on the"</small> " Wind"</h1>
     <dl>
       <div><dt>"Digging"</dt><dd>{game.digging.title}</dd></div>
-      <div><dt>"Posted purity"</dt><dd>"{game.round.posted}%"</dd></div>
+      <div><dt>"Posted purity"</dt><dd>"{game.digging.posted}%"</dd></div>
       <div>
         <dt>"Your fortune"</dt><dd class="fortune">"${game.fortune.total().with_commas()}"</dd>
       </div>

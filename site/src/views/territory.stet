@@ -1,7 +1,6 @@
 // The list of diggings to choose from.
 import widgets/dialog
 import ../game
-import ../rules/assay
 import ../rules/diggings { Digging }
 import ../rules/stars
 import ./rating { Stars }
@@ -9,7 +8,7 @@ import ./rating { Stars }
 pub view Territory(on.close) {
   <dialog.Dialog class="territory" aria-label="The diggings" on.close={on.close()}>
     <h2>"Where will you dig?"</h2>
-    if game.round.tosses_made > 0 and game.phase is not :assayed | :bust {
+    if game.has_begun and game.phase is not :assayed | :bust {
       <p class="warning">"Starting a new load gives up the one that you’re sorting."</p>
     }
     <ul>
@@ -33,7 +32,7 @@ pub view Territory(on.close) {
 }
 
 view Entry(digging: Digging, on.choose) {
-  live riches = assay.worth(digging.load())
+  live riches = digging.riches()
   live best = game.fortune.best_at(digging)
 
   <button
