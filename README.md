@@ -82,8 +82,10 @@ The rules are in site/src/rules. For any load, aim, wind and luck:
 - The wind, the arcs through the air, the stars and which blanket is offered next.
 - The forecast, which is compared with the average of real tosses.
 - That each digging can be won with three stars, for one run of luck in a steady wind.
-- The page itself: its figures, samples of the canvas's pixels, dragging, touch, keys, saving, and
-  fitting a phone. The tests run the code for the sounds, but nobody has listened to them.
+- The page itself: its figures, samples of the canvas's pixels, dragging, touch, keys, and saving. The
+  tests run the code for the sounds, but nobody has listened to them.
+- That the whole game is in view without scrolling at eleven screen sizes, down to 340 by 560
+  upright and 667 by 375 sideways. A dialog may have to be scrolled. No real phone has been tried.
 
 ## The code
 

@@ -21,6 +21,17 @@ dialog h2 { font: 700 1.4rem var(--font-heading) }
 .game { display: flex; flex-direction: column; max-width: 105rem; min-height: 100dvh; margin: 0 auto }
 .game > footer { display: flex; flex-wrap: wrap; justify-content: space-between; gap: 0.25rem 1rem; padding: 0.3rem 1.25rem 0.6rem }
 
-@media (max-width: 720px) {
-  .game > footer { justify-content: center }
+/* The ledger grows during a toss, and would move the picture if that made it wrap. */
+@media (max-width: 720px) and (orientation: portrait) {
+  .game > footer { flex-direction: column; align-items: center }
+}
+
+@media (max-width: 720px) and (max-height: 780px), (max-height: 520px) {
+  .game > footer { justify-content: center; row-gap: 0; padding: 0 4px 0.2rem }
+  .game > footer p { font-size: 0.7rem }
+}
+
+/* On a phone that's held sideways, the second column is for the controls. */
+@media (max-height: 520px) and (orientation: landscape) {
+  .game { display: grid; grid-template: auto auto 1fr auto auto / minmax(0, 1fr) 10.5rem }
 }

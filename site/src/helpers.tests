@@ -51,18 +51,21 @@ pub fn records(tab: BrowserTab) -> List<Text> {
   shown
 }
 
-// Waits for a wind that holds at about 4.5 meters a second, which every digging has now and then.
-pub fn wait_for_a_steady_breeze(tab: BrowserTab) {
-  while not (42 <= numbers(tab, ".gauge strong")[0] <= 46
-      and tab.has_text(css(".trend"), "steady")) {
-    wait(500ms)
+// The opening toss usually leaves blanket 1 pure enough, but one unlucky lump can spoil it. So this
+// digs again until it does.
+pub fn open_with_a_clean_toss(tab: BrowserTab, digging: Digging = Digging.flat) {
+  for _ in 0..10 {
+    dig_at(tab, digging)
+    toss(tab)
+    if tab.has_text(css(".blanket-1"), "Passes") { return }
   }
+
+  panic("ten opening tosses all left blanket 1 too poor")
 }
 
 // One high toss leaves clean gold on blanket 1 and a mixture on 2. The rest only shift the waste.
-pub fn play_eight_tosses(tab: BrowserTab) {
-  wait_for_a_steady_breeze(tab)
-  toss(tab)
+pub fn play_eight_tosses(tab: BrowserTab, digging: Digging = Digging.flat) {
+  open_with_a_clean_toss(tab, digging)
   aim(tab, 820, 50)
   for _ in 1..8 {
     tab.click(css(".blanket-5"))

@@ -1,6 +1,6 @@
 // What the page may show at Moonlight Wash before the assay.
 import test_tabs { BrowserTab, css }
-import ./helpers { aim, dig_at, numbers, open_game, records, toss, wait_for_a_steady_breeze }
+import ./helpers { aim, dig_at, numbers, open_game, open_with_a_clean_toss, records, toss }
 import ./rules/diggings { Digging }
 
 with test_tabs
@@ -25,17 +25,15 @@ fn expect_no_hint(tab: BrowserTab, advice: Str) {
 
 test "by day, the cards have all that moonlight hides" {
   tab = open_game()
-  toss(tab)
+  open_with_a_clean_toss(tab)
   expect giveaways.all(part => tab.count(css(".cards {part}")) > 0)
   expect tab.has_text(css(".cards"), "$") and tab.has_text(css(".cards"), "pure")
   expect tab.texts(css(".passes .name")) == ["Blanket 1"]
 }
 
-test "by moonlight, nothing shows that a blanket would pass until it's paid for" {
-  set_time_limit(120s)
-  tab = open_game()
-  dig_at(tab, :wash)
-  wait_for_a_steady_breeze(tab)
+// Returns whether the assayer paid for blanket 1, as happens about nine times in ten.
+fn play_with_no_hint(tab: BrowserTab) -> Bool {
+  aim(tab, 140, 500)
   toss(tab)
   aim(tab, 820, 50)
   for _ in 1..8 {
@@ -50,6 +48,18 @@ test "by moonlight, nothing shows that a blanket would pass until it's paid for"
   }
 
   tab.click("Assay blanket 1")
+  not tab.is_visible("Rejected")
+}
+
+test "by moonlight, nothing shows that a blanket would pass until it's paid for" {
+  set_time_limit(5m)
+  tab = open_game()
+  dig_at(tab, :wash)
+  for _ in 0..6 {
+    if play_with_no_hint(tab) { break }
+    tab.click("Dig here again")
+  }
+
   paid = numbers(tab, ".stamp")[0]
   expect tab.texts(css("dialog footer button")) == ["Dig here again"]
   tab.click("Dig here again")

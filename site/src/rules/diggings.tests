@@ -15,6 +15,23 @@ test "in each load, the largest pyrite flies much like the smallest gold" {
   expect gold > 0 and (pyrite - gold).abs() * 10 <= gold
 }
 
+test "at Greenhorn Flat, the opening aim leaves blanket 1 pure enough in most tosses" {
+  var rng = random.new(1), passes = 0
+  for _ in 0..200 {
+    var round = Round(Digging.flat.load(), Digging.flat.posted)
+    expect round.toss(
+      1,
+      Aim { stand: 180, height: 380 },
+      45,
+      round.load.map(_ => Luck.draw(edit rng)),
+    )
+    if assay.purity(grains_at(round.ground, :blanket(1))) > 70 { passes += 1 }
+  }
+
+  // Over many seeds it averages 185, give or take 4.
+  expect passes >= 165
+}
+
 // A search found these for one run of luck. Each toss is a blanket, a stand and a height.
 fn good_tosses(digging: Digging) -> List<(Int, Int, Int)> {
   match digging {

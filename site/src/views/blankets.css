@@ -76,3 +76,25 @@
 @media (max-width: 720px) {
   .cards { grid-template-columns: repeat(3, minmax(0, 1fr)) }
 }
+
+/* A short screen has room for just one row of cards, so their words get smaller and may wrap. */
+@media (max-width: 720px) and (max-height: 780px), (max-height: 520px) {
+  .cards { grid-template-columns: repeat(6, minmax(0, 1fr)); row-gap: 4px; padding: 0.6rem 2px 0 }
+  .blanket {
+    grid-template: "name" 0.85rem "count" 0.8rem "purity" 1rem "makeup" 0.8rem "worth" 0.8rem / minmax(0, 1fr);
+    margin: 0 2px;
+    padding: 3px 2px 3px 3px;
+    font-size: min(2.9vw, 0.68rem);
+    line-height: 1.1;
+  }
+  .blanket :is(.count, .worth), .purity small { font-size: min(2.7vw, 0.64rem); line-height: 1.1 }
+  .purity { font-size: 0.8rem }
+  .pass { inset: -13px 2px auto auto; padding: 1px 5px; font-size: 0.6rem }
+  .desert { grid-column: 1 / -1; order: 1; flex-direction: row; gap: 0.75rem; font-size: 0.7rem }
+}
+
+@media (max-width: 760px) and (max-height: 520px), (max-width: 560px) and (max-height: 780px) {
+  .blanket { grid-template-rows: 0.85rem 0.8rem 1.7rem 0.8rem 1.5rem }
+  .purity small { display: block }
+  .blanket .worth { white-space: normal }
+}

@@ -15,3 +15,7 @@
 @media (max-width: 900px) {
   .coach { height: 3rem; font-size: 0.8rem }
 }
+
+@media (max-height: 520px) and (orientation: landscape) {
+  .coach { grid-column: 1 / -1; height: 2rem; font-size: 0.75rem }
+}

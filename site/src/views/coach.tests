@@ -1,5 +1,5 @@
 import test_tabs { css }
-import ../helpers { aim, numbers, open_game, toss }
+import ../helpers { aim, numbers, open_game, open_with_a_clean_toss, toss }
 
 with test_tabs
 
@@ -11,8 +11,7 @@ test "the advice names the best blanket once there is one" {
   aim(tab, 240, 50)
   toss(tab)
   expect not tab.is_visible("Passes") and tab.has_text(css(".coach"), "No blanket is 70% pure yet.")
-  aim(tab, 180, 380)
-  toss(tab)
+  open_with_a_clean_toss(tab)
   expect tab.has_text(
     css(".coach"),
     "Blanket 1 would fetch ${numbers(tab, ".blanket-1 .worth")[0]}.",

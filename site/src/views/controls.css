@@ -23,3 +23,14 @@ input { width: 100% }
   .go { padding-inline: 0.25rem; font-size: 1rem }
   label { order: 1 }
 }
+
+@media (max-width: 720px) and (max-height: 780px) {
+  .controls { row-gap: 0.2rem; padding-block: 0.25rem 0 }
+}
+
+/* On a phone that's held sideways, the controls stand beside the picture (style.css). */
+@media (max-height: 520px) and (orientation: landscape) {
+  .controls { grid-area: 3 / 2 / 6; grid-template-columns: minmax(0, 1fr); align-content: space-evenly; padding: 0 10px }
+  .go { padding-inline: 0.25rem; font-size: 0.9rem }
+  label { order: 0 }
+}

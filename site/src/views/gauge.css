@@ -20,3 +20,7 @@ text { fill: var(--faded); font-size: 10px; text-anchor: middle }
 line { stroke: var(--faded); stroke-dasharray: 2 3 }
 polyline { fill: none; stroke: var(--paper); stroke-width: 2 }
 circle { fill: var(--paper) }
+
+@media (max-height: 520px) {
+  .gauge { font-size: 0.62rem }
+}

@@ -14,3 +14,10 @@ dd { margin: 0; font: 700 1rem var(--font-heading) }
   h1 { font-size: 1.15rem }
   dl { grid-column: 1 / -1; order: 1 }
 }
+
+@media (max-height: 520px) and (orientation: landscape) {
+  header { grid-column: 1 / -1; grid-template-columns: auto 1fr auto; padding: 0 10px }
+  h1 { font-size: 1rem }
+  dl { grid-column: auto; order: 0; justify-content: center; line-height: 1.2 }
+  dd { font-size: 0.85rem }
+}

@@ -20,8 +20,7 @@ test "pay joins the fortune, which outlasts a reload" {
 test "pay goes to the digging that earned it, beside what another tab has just saved" {
   set_time_limit(120s)
   tab = open_game()
-  dig_at(tab, :gulch)
-  play_eight_tosses(tab)
+  play_eight_tosses(tab, :gulch)
   tab.click(css(".blanket-1"))
   worth = numbers(tab, ".blanket-1 .worth")[0]
   tab.store(:local, "fortune", `{"best_pay": [["gulch", 1], ["mesa", 40]]}`, is_heard: false)
