@@ -71,6 +71,7 @@ The rules are in site/src/rules. For any load, aim, wind and luck:
 - The blanket that's offered next is never empty, and one is offered if any has gravel.
 - With the same luck, a grain that's at least as large and as dense as another drifts no farther,
   and pyrite lands exactly where gold does if it's 3.8 times as wide.
+- Purity is rounded down. Any pay earns a star, half of the load's gold two, and seven tenths three.
 - Collecting a round's pay keeps the better of it and the old record at the digging that the load
   came from, and changes no other record. A rejected blanket changes none. Nothing but an assay and
   the sound's switch saves anything.
@@ -79,7 +80,7 @@ The rules are in site/src/rules. For any load, aim, wind and luck:
 
 - The formulas for a grain's weight and its drift, which the claims share with the code. They're
   compared with worked examples.
-- The wind, the arcs through the air, the stars and which blanket is offered next.
+- The wind, the arcs through the air and which blanket is offered next.
 - The forecast, which is compared with the average of real tosses.
 - That each digging can be won with three stars, for one run of luck in a steady wind.
 - The page itself: its figures, samples of the canvas's pixels, dragging, touch, keys, and saving. The

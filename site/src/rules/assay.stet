@@ -19,6 +19,13 @@ pub fn Verdict.dollars(self) -> Int {
 // Gold's share of the weight, in percent. It's rounded down, so that a blanket which falls just
 // short never looks as though it would pass.
 pub fn purity(sample: [Grain]) -> Int {
+  spec whole = total_weight(sample)
+  claim if whole > 0 {
+    result * whole <= weight_of(sample, :gold) * 100 < (result + 1) * whole
+  } else {
+    result == 0
+  }
+
   total = total_weight(sample)
   if total == 0 { 0 } else { weight_of(sample, :gold) * 100 / total }
 }

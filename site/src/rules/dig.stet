@@ -40,6 +40,14 @@ pub fn Dig.toss(edit self, blanket: Blanket, aim: Aim, time: F64, lucks: [Luck])
 
   claim if result { @shower is not none } else { identical(self, old self) }
 
+  // The grains that take to the air are those that lay on that blanket.
+  claim if result and @shower is some(flying) {
+    lay = old @round.ground
+    flying.arcs.size == grains_at(lay, :blanket(blanket)).size and every arc in flying.arcs {
+      arc.index < lay.size and place_at(lay[arc.index].x) == :blanket(blanket)
+    }
+  }
+
   if @shower is not none { return false }
   before = @round.ground
   if not @round.toss(blanket, aim, @digging.weather().during_toss(time, aim.height), lucks) {

@@ -71,6 +71,10 @@ pub fn grains_at(ground: [Resting], place: Place) -> List<Grain> {
 }
 
 pub fn Round.has_grains_on(self, blanket: Blanket) -> Bool {
+  claim result == any resting in @ground {
+    0 <= resting.x - field.left_edge(blanket) < field.blanket_width
+  }
+
   @ground.any(resting => place_at(resting.x) == :blanket(blanket))
 }
 

@@ -3,7 +3,15 @@
 // The least pay for one, two and three stars, when all the load's gold is worth `riches`.
 pub fn goals(riches: Int) -> [Int; 3] { [1, riches.ceil_div(2), (riches * 7).ceil_div(10)] }
 
-pub fn earned(dollars: Int, riches: Int) -> Int { goals(riches).count(goal => dollars >= goal) }
+pub fn earned(dollars: Int, riches: Int) -> Int {
+  claim if riches > 0 {
+    (result >= 1) == (dollars > 0)
+      and (result >= 2) == (dollars * 2 >= riches)
+      and (result == 3) == (dollars * 10 >= riches * 7)
+  }
+
+  goals(riches).count(goal => dollars >= goal)
+}
 
 pub fn next_goal(dollars: Int, riches: Int) -> Int? {
   goals(riches).first_where(goal => dollars < goal)

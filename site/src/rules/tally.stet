@@ -42,6 +42,11 @@ pub fn Tally.new(seen: [Resting], blanket: Blanket, posted: assay.PostedPurity) 
     posted,
   )
 
+  // Its figures are the blanket's own, even if it wouldn't pass.
+  claim result.blanket == blanket and result.grains == grains_at(seen, :blanket(blanket))
+  claim result.purity == assay.purity(result.grains)
+  claim result.worth == round.gold_on(seen, blanket) / 10_000
+
   grains = grains_at(seen, :blanket(blanket))
   (purity, worth) = (assay.purity(grains), assay.worth(grains))
   prove weight_of(grains, :gold) == round.gold_on(seen, blanket)
