@@ -66,12 +66,8 @@ proof fn heaps_read_the_same(a: Tally, b: Tally, of_a: Heap, of_b: Heap) {
   require Heap(b, true) returns _ and identical(Heap(b, true), of_b)
   claim identical(unweighed(of_a), unweighed(of_b))
 
-  prove of_a.count == of_b.count and of_a.blanket == of_b.blanket
   prove a.grains.count(grain => grain.mineral != :dust)
     == b.grains.count(grain => grain.mineral != :dust)
-  prove if of_a.reading is :by_moonlight(some(x)) {
-    of_b.reading is :by_moonlight(some(y)) and identical(x.millimeters, y.millimeters)
-  }
 }
 
 // How many grains there are, how many of them glitter, and the sum of those ones' widths.

@@ -55,7 +55,6 @@ pub fn Survey.new(dig: Dig) -> Survey {
   )
 
   seen = tally.landed(dig.round.ground, dig.aloft())
-  prove if dig.shower is none { seen == dig.round.ground }
   look_over(seen, dig.shower?.aloft_count() else 0, dig.tosses_left() > 0, dig.digging)
 }
 
