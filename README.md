@@ -45,53 +45,76 @@ glitter's share of the weight. That share and the mound go by true weights, so t
 
 ## What's proved
 
-The rules are in site/src/rules. For any load, aim, wind and luck:
+The rules are in site/src/rules. These hold for any aim, wind and luck.
 
+**The gravel**
 - The round in play has the load and the posted purity of the digging that's named.
 - Every grain keeps its mineral and its size.
 - The counts on the six blankets and in the desert add up to the starting load. So do the counts of
   each mineral and size.
 - The figures for the cards and the ledger add up to the digging's load at every moment of a toss.
   Each place counts just the grains that have come down on it, and the rest are in the air.
-- A toss moves each grain on the chosen blanket to its landing point, and no other grain. It's
-  refused, at no cost, just when that blanket is empty, eight tosses have been made, or the last is
-  still in the air.
-- One blanket can be assayed, once, and only after the eighth toss has landed. A round ends with no
-  assay just when every grain is lost.
+- A toss moves each grain on its blanket to its landing point, and no other grain. It's refused, at
+  no cost, just when that blanket is empty, eight tosses have been made, or one is still in the air.
+- With the same luck, a grain that's at least as large and as dense as another drifts no farther,
+  and pyrite lands exactly where gold does if it's 3.8 times as wide.
+- The blanket that's offered next is never empty, and one is offered if any has gravel.
+
+**The pay**
+- One blanket can be assayed, once, and only after the eighth toss has landed. A round is bust just
+  when every grain is lost before the assay.
 - The assayer rejects a blanket just when it's empty or below the posted purity, and otherwise pays
   a dollar for each whole 10 mg of its gold. A blanket with no gold is never paid for, and one of
   pure gold is never rejected.
-- The tally behind a blanket's card promises just what the assayer would do.
-- At Moonlight Wash, turning any gold on the ground into pyrite, or pyrite into gold, changes nothing
-  that the cards, the ledger and the advice are given, apart from the glitter's share of the weight.
-  Nor does it change which blanket is offered next.
-- The grains that the picture and the sounds are given have their true places and sizes, and their
-  true minerals except at Moonlight Wash, where all pyrite is given as gold. The compiler keeps the
-  real round and load inside rules/, and a blanket's real grains come out only with its verdict.
-- The blanket that's offered next is never empty, and one is offered if any has gravel.
-- With the same luck, a grain that's at least as large and as dense as another drifts no farther,
-  and pyrite lands exactly where gold does if it's 3.8 times as wide.
-- Purity is rounded down. Any pay earns a star, half of the load's gold two, and seven tenths three.
+- By day, once the grains are down, the tally behind a card promises just what the assayer would do.
 - Collecting a round's pay keeps the better of it and the old record at the digging that the load
-  came from, and changes no other record. A rejected blanket changes none. Nothing but an assay and
-  the sound's switch saves anything.
+  came from, and changes no other record. A rejected blanket changes none.
+- Nothing but selling a blanket and the sound's switch saves anything.
+- Purity is rounded down. Any pay earns a star, half of the load's gold two, and seven tenths three.
+
+**Moonlight Wash**
+- Turning any gold into pyrite where it lies, or pyrite into gold, changes nothing that the cards,
+  the ledger and the advice are given, apart from the glitter's share of the weight. Nor does it
+  change which blanket is offered next.
+- The picture and the sounds are given all of its pyrite as gold. Otherwise they get each grain's
+  true place, size and mineral.
+- A blanket's real grains come out only with its verdict. The compiler keeps the real round and
+  load inside rules/.
+
+**Where the proofs stop.** They cover the values that rules/ hands to the page, and not what the page
+draws or says with them. Nor do they cover game.stet passing on the player's blanket and aim, or
+its `sell` saving just what was collected. They say nothing of a call that panics.
 
 ## What's only tested
 
 - The formulas for a grain's weight and its drift, which the claims share with the code. They're
   compared with worked examples.
-- The wind, the arcs through the air and which blanket is offered next.
-- The forecast, which is compared with the average of real tosses.
+- What's in each load, the wind, the arcs through the air, and when each grain comes down.
+- Which of the loaded blankets is offered next, which one the advice names, and what the lost gold
+  is worth.
+- The forecast, which is compared with the average of real tosses, and has no mound for pyrite by
+  moonlight.
 - That each digging can be won with three stars, for one run of luck in a steady wind.
-- The page itself: its figures, samples of the canvas's pixels, dragging, touch, keys, and saving. The
-  tests run the code for the sounds, but nobody has listened to them.
+- The page itself: its figures, samples of the canvas's pixels, dragging, touch and keys. The tests
+  run the code for the sounds, but nobody has listened to them.
+- That the page saves pay at three of the diggings, saves none for a rejected blanket, and keeps
+  what another tab has saved.
+- That the page shows no hint of a passing blanket at Moonlight Wash, and draws its pyrite as gold.
 - That the whole game is in view without scrolling at eleven screen sizes, down to 340 by 560
   upright and 667 by 375 sideways. A dialog may have to be scrolled. No real phone has been tried.
+
+A page test that needs a pure blanket digs again until it gets one, so that it doesn't lean on one
+run of luck.
+
+## What's checked as it runs
+
+- A saved record is from $0 to $1,000,000. A save that isn't, or can't be read, is an empty fortune.
 
 ## The code
 
 In site/src, game.stet has the state, grip.stet and keys.stet take the input, picture/ paints the
-canvas, views/ has the markup, and sound.stet makes the sounds.
+canvas, views/ has the markup, and sound.stet makes the sounds. The round in play is a `Dig`
+(rules/dig.stet), and a `Survey` (rules/survey.stet) is what the player is told about it.
 
 The page uses Stet's look, dialog, shortcuts, tooltips, icons and data_table. It leaves out toasts,
 since advice has to stay in view, and the shortcuts' own help sheet, which would take twelve rows
