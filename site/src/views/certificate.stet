@@ -47,13 +47,16 @@ pub view Certificate(report: Assay, sample: List<Grain>) {
   </dialog.Dialog>
 }
 
-view Findings(sample: List<Grain>) {
-  live findings = Mineral.all.map(mineral => Finding {
+fn finding_of(sample: [Grain], mineral: Mineral) -> Finding {
+  Finding {
     mineral: mineral.label,
     grains: count_of(sample, mineral),
     weight: "{(F64(weight_of(sample, mineral)) / 1_000_000.0).to_fixed(3)} g",
-  })
+  }
+}
 
+view Findings(sample: List<Grain>) {
+  live findings = Mineral.all.map(mineral => finding_of(sample, mineral))
   live columns = [
     data_table.column("mineral", "Mineral", sortable: false),
     data_table.column("grains", "Grains", sortable: false, numeric: true),

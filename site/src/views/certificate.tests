@@ -70,3 +70,10 @@ test "a double click neither dismisses the certificate nor tosses the next load"
   tab.double_click(css(".go"))
   expect tab.is_visible("8 tosses left")
 }
+
+// These weigh 77.824 and 152 milligrams, which is just short of 230.
+test "the certificate doesn't show a dollar's worth of gold that isn't paid for" {
+  sample = [Grain { mineral: :gold, size: 16 }, Grain { mineral: :gold, size: 20 }]
+  expect assay.judge(sample, 70) == :paid(22)
+  expect finding_of(sample, :gold).weight == "0.229 g"
+}
