@@ -77,3 +77,18 @@ test "the certificate doesn't show a dollar's worth of gold that isn't paid for"
   expect assay.judge(sample, 70) == :paid(22)
   expect finding_of(sample, :gold).weight == "0.229 g"
 }
+
+fn milligrams_shown(sample: [Grain], mineral: Mineral) -> Int {
+  [grams, "g"] = finding_of(sample, mineral).weight.words().list() else panic("no unit")
+  ((grams.to_float() else panic("no number")) * 1000.0).round().to_int_clamped()
+}
+
+test "a certificate lists whole milligrams, and its gold comes to the pay at $100 a gram" (
+  sample: List<Grain>,
+  mineral: Mineral,
+) {
+  expect 0 <= weight_of(sample, mineral) - 1000 * milligrams_shown(sample, mineral) < 1000
+  if assay.judge(sample, 1) is :paid(dollars) {
+    expect milligrams_shown(sample, :gold) / 10 == dollars
+  }
+}
