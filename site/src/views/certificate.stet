@@ -47,11 +47,13 @@ pub view Certificate(report: Assay, sample: List<Grain>) {
   </dialog.Dialog>
 }
 
+// A weight is rounded down, as the pay is, so that the two agree.
 fn finding_of(sample: [Grain], mineral: Mineral) -> Finding {
+  milligrams = weight_of(sample, mineral) / 1000
   Finding {
     mineral: mineral.label,
     grains: count_of(sample, mineral),
-    weight: "{(F64(weight_of(sample, mineral)) / 1_000_000.0).to_fixed(3)} g",
+    weight: "{milligrams / 1000}.{(milligrams % 1000).zero_pad(3)} g",
   }
 }
 
