@@ -65,3 +65,21 @@ test "Space tosses straight after a digging is chosen" {
   tab.press("space")
   expect tab.is_visible("7 tosses left")
 }
+
+test "no button in the top bar changes the round, however often its key is pressed" {
+  key = each("space", "enter")
+  tab = open_game()
+  dig_at(tab, :mesa)
+  toss(tab)
+  round = css("header dd, .cards, .tosses")
+  before = tab.texts(round)
+  for button in 1..=tab.count(css(".tools button")) {
+    tab.focus(css(".tools button:nth-of-type({button})"))
+    for _ in 0..3 {
+      tab.press(key)
+      expect tab.texts(round) == before
+    }
+
+    tab.press("escape")
+  }
+}
