@@ -1,6 +1,6 @@
 .territory { width: min(42rem, 100vw - 1.5rem) }
 
-h2 { margin: 0 }
+h2 { margin: 0; outline: none }
 p { margin: 0.3rem 0 0; font-size: 0.88rem }
 ul { display: grid; gap: 0.5rem; margin: 1rem 0; padding: 0; list-style: none }
 li { margin: 0 }

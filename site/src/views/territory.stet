@@ -7,7 +7,8 @@ import ./rating { Stars }
 
 pub view Territory(on.close) {
   <dialog.Dialog class="territory" aria-label="The diggings" on.close={on.close()}>
-    <h2>"Where will you dig?"</h2>
+    // The focus starts here, so that a second press of the key doesn't give up the load.
+    <h2 tabindex="-1" autofocus>"Where will you dig?"</h2>
     if game.has_begun and game.phase is not :assayed | :bust {
       <p class="warning">"Starting a new load gives up the one that you’re sorting."</p>
     }
