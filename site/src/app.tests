@@ -117,6 +117,13 @@ test "the game's keys do nothing while the help is open" {
   expect tab.count(css("dialog")) == 0 and tab.is_visible("8 tosses left")
 }
 
+test "the browser asks before a reload loses a half-sorted load" {
+  tab = open_game()
+  toss(tab)
+  tab.reload()
+  expect tab.browser_messages() == ["Leave site?"]
+}
+
 test "sound stays off once it's turned off" {
   tab = open_game()
   tab.click("Turn sound off")
