@@ -124,6 +124,45 @@ test "the browser asks before a reload loses a half-sorted load" {
   expect tab.browser_messages() == ["Leave site?"]
 }
 
+table Progress  | has_something_to_lose: Bool {
+  untouched     | false
+  in_the_air    | true
+  half_sorted   | true
+  ready_to_sell | true
+  sold          | false
+  blown_away    | false
+  given_up      | false
+}
+
+fn play_until(tab: BrowserTab, progress: Progress) {
+  if progress == :blown_away { aim(tab, 1040, 500) } else { aim(tab, 240, 50) }
+  match progress {
+    :untouched => return
+    :in_the_air => tab.click(css(".go"))
+    :half_sorted | :blown_away | :given_up => toss(tab)
+    :ready_to_sell | :sold => for _ in 0..8 { toss(tab) }
+  }
+
+  if progress == :given_up { dig_at(tab, :gulch) }
+  if progress == :sold {
+    tab.click(css(".go"))
+    tab.press("escape")
+  }
+}
+
+test "each way out of a round warns just when there's something to lose" {
+  set_time_limit(120s)
+  progress = each(Progress.all)
+  tab = open_game()
+  play_until(tab, progress)
+  warnings = if progress.has_something_to_lose { 1 } else { 0 }
+  tab.click("Diggings")
+  expect tab.count(css("dialog .warning")) == warnings
+  tab.click("Stay here")
+  tab.reload()
+  expect tab.browser_messages().size == warnings
+}
+
 test "sound stays off once it's turned off" {
   tab = open_game()
   tab.click("Turn sound off")
