@@ -5,7 +5,8 @@ shovelful of gravel, and gold drops first, pyrite flies farther and dust farthes
 tosses to gather the gold on one blanket that's pure enough for the assayer.
 
 There are five diggings, from a steady dawn to a night when pyrite looks just like gold. Your best
-pay from each is kept in the browser. A load that's half sorted isn't kept over a reload.
+pay from each is kept in the browser. A load that's half sorted isn't, so the browser asks before you
+reload or leave one.
 
 It's written in Stet, whose pages are experimental, and it has only been tried in Chromium.
 

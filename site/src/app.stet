@@ -1,5 +1,6 @@
 // Gold on the Wind: sort gold from pyrite and dust by tossing gravel into a crosswind.
 import icons { Icon }
+import router
 import widgets/tooltips
 import ./game
 import ./keys
@@ -28,6 +29,12 @@ action close_dialogs() {
   (@shows_territory, @shows_help) = (false, false)
   await next_draw()
   Window.focus("go")
+}
+
+task warn_before_leaving {
+  run while game.has_work_to_lose
+
+  await router.ask_before_leaving("Give up the load that you’re sorting?")
 }
 
 view Page() {

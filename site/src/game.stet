@@ -37,6 +37,7 @@ pub live mounds = @dig.mounds(@chosen, @aim, @wind_speed)
 
 pub live phase = @dig.phase()
 pub live can_choose = @phase is :aiming | :choosing
+pub live has_work_to_lose = @has_begun and @phase is not :assayed | :bust
 
 pub fn start(place: Digging) {
   @dig = Dig(place)

@@ -9,7 +9,7 @@ pub view Territory(on.close) {
   <dialog.Dialog class="territory" aria-label="The diggings" on.close={on.close()}>
     // The focus starts here, so that a second press of the key doesn't give up the load.
     <h2 tabindex="-1" autofocus>"Where will you dig?"</h2>
-    if game.has_begun and game.phase is not :assayed | :bust {
+    if game.has_work_to_lose {
       <p class="warning">"Starting a new load gives up the one that you’re sorting."</p>
     }
     <ul>
