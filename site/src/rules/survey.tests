@@ -23,3 +23,10 @@ test "by moonlight, pyrite reads as gold does, and blankets are offered by their
   expect sorting.heaps[..3].map(heap => heap.reading) == [glitter, :by_moonlight(none), glitter]
   expect sorting.suggestion == 2 and look_over(ground, 0, false, :wash).suggestion == 1
 }
+
+// The first is 90% pure and would be paid for, and the second has no gold at all.
+test "by moonlight, dusty gold reads just as dusty pyrite does" {
+  real = look_over([lying(:gold, 20, 300), lying(:dust, 20, 300)], 0, false, :wash)
+  fake = look_over([lying(:pyrite, 20, 300), lying(:dust, 20, 300)], 0, false, :wash)
+  expect real.heaps[0] == fake.heaps[0]
+}
