@@ -31,3 +31,18 @@ test "in the dark, the forecast doesn't give the pyrite away" {
   found = mounds([Grain { mineral: :pyrite, size: 30 }], Aim { stand: 200, height: 200 }, 50, :wash)
   expect found.map(mound => mound.weights.sum().round()) == [135_000.0, 0.0, 0.0]
 }
+
+// This toss keeps even the finest dust inside the camp, where the mounds are.
+test "in the dark, turning pyrite into gold changes no mound's size" (sample: List<Grain>) {
+  gilded = sample.map(grain => if grain.mineral == :pyrite {
+    Grain { ..grain, mineral: :gold }
+  } else {
+    grain
+  })
+
+  aim = Aim { stand: 200, height: 200 }
+  of_gilded = mounds(gilded, aim, 50, :wash)
+  for i, mound in mounds(sample, aim, 50, :wash) {
+    expect mound.weights.sum().is_near(of_gilded[i].weights.sum(), 0.01)
+  }
+}

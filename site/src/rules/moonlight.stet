@@ -17,12 +17,6 @@ spec fn are_lookalikes(a: [Resting], b: [Resting]) -> Bool {
     and every i in 0..a.size { a[i].x == b[i].x and looks_the_same(a[i].grain, b[i].grain) }
 }
 
-// The glitter's share goes by true weight, so it's the one figure that lookalikes can differ in.
-spec fn unweighed(heap: Heap) -> Heap {
-  :by_moonlight(some(glitter)) = heap.reading else return heap
-  Heap { ..heap, reading: :by_moonlight(Glitter { ..glitter, percent: 0 }) }
-}
-
 pub proof fn lookalikes_get_the_same_survey(
   a: [Resting],
   b: [Resting],
@@ -33,10 +27,7 @@ pub proof fn lookalikes_get_the_same_survey(
 
   spec of_a = look_over(a, in_the_air, has_tosses_left, :wash)
   spec of_b = look_over(b, in_the_air, has_tosses_left, :wash)
-  claim identical(of_a, Survey { ..of_b, heaps: of_a.heaps })
-  claim every i in 0..6 {
-    identical(unweighed(of_a.heaps[i]), unweighed(of_b.heaps[i]))
-  }
+  claim identical(of_a, of_b)
 
   prove every place: Place { measure(grains_at(a, place)) == measure(grains_at(b, place)) } by {
     each_place_measures_the_same(a, b, place)
@@ -49,7 +40,7 @@ pub proof fn lookalikes_get_the_same_survey(
   )
   prove tally.loaded_blankets(a) == tally.loaded_blankets(b)
   prove every i in 0..6 {
-    identical(unweighed(of_a.heaps[i]), unweighed(of_b.heaps[i]))
+    identical(of_a.heaps[i], of_b.heaps[i])
   } by {
     heaps_read_the_same(
       Tally(a, i + 1, Digging.wash.posted),
@@ -64,7 +55,7 @@ proof fn heaps_read_the_same(a: Tally, b: Tally, of_a: Heap, of_b: Heap) {
   require a.blanket == b.blanket and measure(a.grains) == measure(b.grains)
   require Heap(a, true) returns _ and identical(Heap(a, true), of_a)
   require Heap(b, true) returns _ and identical(Heap(b, true), of_b)
-  claim identical(unweighed(of_a), unweighed(of_b))
+  claim identical(of_a, of_b)
 
   prove a.grains.count(grain => grain.mineral != :dust)
     == b.grains.count(grain => grain.mineral != :dust)
