@@ -43,7 +43,8 @@ for the picture, the sounds, the cards, the advice and the blanket that's offere
 
 The player still gets each grain's size and true flight, the forecast with gold and pyrite as one
 mound, and the whole load's worth. A card gives its count, its glitter's mean width, and the
-glitter's share of the weight. That share and the mound go by true weights, so they're a fair clue.
+glitter's share of the weight. That share and the mound weigh all that glitters as gold. The mound
+lies where the grains would really land, so it's a strong clue.
 
 ## What's proved
 
@@ -76,10 +77,9 @@ The rules are in site/src/rules. These hold for any aim, wind and luck.
 
 **Moonlight Wash**
 - Turning any gold into pyrite where it lies, or pyrite into gold, changes nothing that the cards,
-  the ledger and the advice are given, apart from the glitter's share of the weight. Nor does it
-  change which blanket is offered next.
-- The picture and the sounds are given all of its pyrite as gold. Otherwise they get each grain's
-  true place, size and mineral.
+  the ledger and the advice are given. Nor does it change which blanket is offered next.
+- The grains that are drawn and heard have all of its pyrite as gold. Otherwise each has its true
+  place, size and mineral. The forecast isn't covered.
 - A blanket's real grains come out only with its verdict. The compiler keeps the real round and
   load inside rules/.
 
@@ -94,8 +94,8 @@ its `sell` saving just what was collected. They say nothing of a call that panic
 - What's in each load, the wind, the arcs through the air, and when each grain comes down.
 - Which of the loaded blankets is offered next, which one the advice names, and what the lost gold
   is worth.
-- The forecast, which is compared with the average of real tosses, and has no mound for pyrite by
-  moonlight.
+- The forecast, which is compared with the average of real tosses. By moonlight it has no mound for
+  pyrite, and weighs pyrite as gold.
 - That each digging can be won with three stars, for one run of luck in a steady wind.
 - The page itself: its figures, samples of the canvas's pixels, dragging, touch and keys. The tests
   run the code for the sounds, but nobody has listened to them.

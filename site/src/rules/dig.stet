@@ -1,6 +1,6 @@
 // A day's work: a round, the digging that its load came from, and any toss that's in the air.
 import ./diggings { Digging }
-import ./field { Blanket, place_at }
+import ./field { Blanket, Place, place_at }
 import ./flight { Aim, Luck, WindSpeed }
 import ./forecast { Mound }
 import ./grains { Grain }
@@ -101,10 +101,16 @@ pub fn Dig.ground_as_seen(self) -> List<Resting> {
       and result[i].grain.mineral == if is_disguised { :gold } else { truth.grain.mineral }
   }
 
-  @round.ground.map(it => Resting {
-    ..it,
-    grain: Grain { ..it.grain, mineral: @digging.looks_like(it.grain.mineral) },
-  })
+  as_seen(@round.ground, @digging)
+}
+
+internal fn as_seen(ground: [Resting], digging: Digging) -> List<Resting> {
+  claim digging == :wash or result == ground
+  claim every place: Place {
+    grains_at(result, place).size == grains_at(ground, place).size
+  }
+
+  ground.map(it => Resting { ..it, grain: digging.looks_like(it.grain) })
 }
 
 pub fn Dig.mounds(self, blanket: Blanket, aim: Aim, wind: WindSpeed) -> List<Mound> {

@@ -25,8 +25,8 @@ pub fn Digging.next(self) -> Digging? { Digging.all.get(Int(self) + 1) }
 pub fn Digging.is_dark(self) -> Bool { self == :wash }
 
 // What the prospector takes a grain for. The wind and the assayer go by what it really is.
-pub fn Digging.looks_like(self, mineral: Mineral) -> Mineral {
-  if @is_dark() and mineral == :pyrite { :gold } else { mineral }
+pub fn Digging.looks_like(self, grain: Grain) -> Grain {
+  if @is_dark() and grain.mineral == :pyrite { Grain { ..grain, mineral: :gold } } else { grain }
 }
 
 // A digging always gives the same load, so that one day's pay can be compared with another's.

@@ -13,8 +13,8 @@ pub data Mound { mineral: Mineral, weights: List<F64> }
 
 pub fn mounds(sample: [Grain], aim: Aim, wind: WindSpeed, digging: Digging) -> List<Mound> {
   Mineral.all.map(mineral => {
-    alike = sample.filter(grain => digging.looks_like(grain.mineral) == mineral)
-    Mound { mineral, weights: scattered(tumbled(alike, aim, wind)) }
+    alike = sample.filter(grain => digging.looks_like(grain).mineral == mineral)
+    Mound { mineral, weights: scattered(tumbled(alike, aim, wind, digging)) }
   })
 }
 
@@ -23,10 +23,11 @@ const reach = 5
 
 fn chance_of(step: Int) -> F64 { F64(reach + 1 - step.abs()) / F64((reach + 1) * (reach + 1)) }
 
-fn tumbled(sample: [Grain], aim: Aim, wind: WindSpeed) -> List<F64> {
+// A grain flies as what it is, but is weighed as what it looks like.
+fn tumbled(sample: [Grain], aim: Aim, wind: WindSpeed, digging: Digging) -> List<F64> {
   var weights = List.filled(strip_count + reach, 0.0)
   for grain in sample {
-    weight = F64(grain.weight())
+    weight = F64(digging.looks_like(grain).weight())
     for step in -reach..=reach {
       strip = landing(grain, aim, wind, Luck { tumble: 100 + step * 17 / 2 }) / strip_width
       if strip < weights.size { weights[strip] += weight * chance_of(step) }

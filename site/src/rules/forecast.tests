@@ -29,7 +29,7 @@ test "on each blanket, the forecast is within 3% of a mineral's weight of what r
 
 test "in the dark, the forecast doesn't give the pyrite away" {
   found = mounds([Grain { mineral: :pyrite, size: 30 }], Aim { stand: 200, height: 200 }, 50, :wash)
-  expect found.map(mound => mound.weights.sum().round()) == [135_000.0, 0.0, 0.0]
+  expect found.map(mound => mound.weights.sum().round()) == [513_000.0, 0.0, 0.0]
 }
 
 // This toss keeps even the finest dust inside the camp, where the mounds are.
@@ -44,5 +44,13 @@ test "in the dark, turning pyrite into gold changes no mound's size" (sample: Li
   of_gilded = mounds(gilded, aim, 50, :wash)
   for i, mound in mounds(sample, aim, 50, :wash) {
     expect mound.weights.sum().is_near(of_gilded[i].weights.sum(), 0.01)
+  }
+}
+
+test "in the dark, pyrite is still forecast to land where it really would" {
+  (sample, aim) = ([Grain { mineral: :pyrite, size: 30 }], Aim { stand: 200, height: 200 })
+  by_day = mounds(sample, aim, 50, :gulch)[1].weights
+  for strip, weight in mounds(sample, aim, 50, :wash)[0].weights {
+    expect weight.is_near(3.8 * by_day[strip], 0.01)
   }
 }

@@ -1,7 +1,7 @@
 // All that the cards, the ledger and the advice can say about the gravel.
 import ./assay
 import ./conservation
-import ./dig { Dig }
+import ./dig { Dig, as_seen }
 import ./diggings { Digging }
 import ./field { Blanket }
 import ./round { Assay, Resting, grains_at, is_fair }
@@ -64,23 +64,24 @@ spec fn is_honest(heap: Heap, ground: [Resting], digging: Digging) -> Bool {
   is_fair(Assay { blanket: heap.blanket, verdict }, ground, digging.posted)
 }
 
+// This goes only by how the gravel looks, so it can't give away what moonlight hides.
 internal fn look_over(
-  seen: [Resting],
+  ground: [Resting],
   in_the_air: Int,
   has_tosses_left: Bool,
   digging: Digging,
 ) -> Survey {
-  claim result.on_blankets + result.lost == seen.size
+  claim result.on_blankets + result.lost == ground.size
   claim result.on_blankets == result.heaps.sum(heap => heap.count)
-  claim result.in_the_air == in_the_air and result.lost == grains_at(seen, :desert).size
+  claim result.in_the_air == in_the_air and result.lost == grains_at(ground, :desert).size
   claim result.heaps.size == 6
   claim every i, heap in result.heaps {
-    heap.blanket == i + 1 and heap.count == grains_at(seen, :blanket(heap.blanket)).size
+    heap.blanket == i + 1 and heap.count == grains_at(ground, :blanket(heap.blanket)).size
   }
 
-  claim every heap in result.heaps { is_honest(heap, seen, digging) }
+  claim every heap in result.heaps { is_honest(heap, ground, digging) }
   claim every i, heap in result.heaps {
-    identical(heap, Heap(Tally(seen, i + 1, digging.posted), digging.is_dark()))
+    identical(heap, Heap(Tally(as_seen(ground, digging), i + 1, digging.posted), digging.is_dark()))
   }
 
   // Gold is valued everywhere but at Moonlight Wash.
@@ -93,11 +94,12 @@ internal fn look_over(
 
   // The player is never left holding an empty blanket while another has gravel.
   claim if result.suggestion is some(blanket) {
-    grains_at(seen, :blanket(blanket)).size > 0
+    grains_at(ground, :blanket(blanket)).size > 0
   } else {
     result.on_blankets == 0
   }
 
+  seen = as_seen(ground, digging)
   tallies = tally.of_each_blanket(seen, digging.posted)
   lost = grains_at(seen, :desert)
   is_dark = digging.is_dark()

@@ -27,7 +27,7 @@ test "a grain in the air isn't counted" {
   expect landed(ground, [true, false, false, false]) == ground[1..]
 }
 
-test "in the dark, gold and pyrite are measured together at their true weights" {
+test "in the dark, gold and pyrite are measured together" {
   tallies = of_each_blanket(ground + [lying(:dust, 50, 3)], 70)
   expect tallies[2].glitter() == Glitter { percent: 81, millimeters: 4.0 }
   expect tallies[5].glitter() is none

@@ -85,12 +85,12 @@ test "pressing Space twice on Diggings doesn't give up the load" {
   expect tab.texts(css(".tosses")) == ["7 tosses left"]
 }
 
-// This load's weight is 26.5% gold and 51.4% pyrite.
+// This load's weight is 26.5% gold and 51.4% pyrite, and the pyrite looks 3.8 times its weight.
 test "by moonlight the cards can't tell pyrite from gold, but the assayer can" {
   set_time_limit(120s)
   tab = open_game()
   dig_at(tab, :wash)
-  expect tab.texts(css(".purity")) == ["77% glitter"]
+  expect tab.texts(css(".purity")) == ["90% glitter"]
   expect tab.texts(css(".worth")) == ["Averages 2.9 mm"]
   aim(tab, 240, 50)
   for _ in 0..8 {
