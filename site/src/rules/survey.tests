@@ -30,3 +30,9 @@ test "by moonlight, dusty gold reads just as dusty pyrite does" {
   fake = look_over([lying(:pyrite, 20, 300), lying(:dust, 20, 300)], 0, false, :wash)
   expect real.heaps[0] == fake.heaps[0]
 }
+
+test "by moonlight, waste that was tossed upwind isn't taken for the blanket to sell" {
+  sorted = [lying(:dust, 20, 300), lying(:gold, 20, 400), lying(:pyrite, 40, 600)]
+  expect look_over(sorted, 0, false, :wash).suggestion == 2
+  expect look_over(sorted, 0, true, :wash).suggestion == 3
+}
