@@ -99,6 +99,16 @@ internal fn look_over(
     result.on_blankets == 0
   }
 
+  // If any blanket looks pure enough, so does the one that's offered for sale. By day, it's one
+  // that would fetch the most.
+  claim every blanket: Blanket {
+    other = Tally(as_seen(ground, digging), blanket, digging.posted)
+    if other.would_pass and not has_tosses_left and result.suggestion is some(offered) {
+      offer = Tally(as_seen(ground, digging), offered, digging.posted)
+      offer.would_pass and (digging == :wash or offer.worth >= other.worth)
+    }
+  }
+
   seen = as_seen(ground, digging)
   tallies = tally.of_each_blanket(seen, digging.posted)
   lost = grains_at(seen, :desert)

@@ -36,3 +36,15 @@ test "by moonlight, waste that was tossed upwind isn't taken for the blanket to 
   expect look_over(sorted, 0, false, :wash).suggestion == 2
   expect look_over(sorted, 0, true, :wash).suggestion == 3
 }
+
+test "the blanket that looks best to sell is offered for a toss only if there's no other" (
+  piles: List<(Grain, Blanket)>,
+  digging: Digging,
+) {
+  laid = piles.map(((grain, blanket)) => Resting { grain, x: field.left_edge(blanket) })
+  keeper = look_over(laid, 0, false, digging).suggestion else return
+  if Tally(as_seen(laid, digging), keeper, digging.posted).would_pass {
+    is_alone = piles.all(((_, blanket)) => blanket == keeper)
+    expect (look_over(laid, 0, true, digging).suggestion == keeper) == is_alone
+  }
+}
