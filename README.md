@@ -62,6 +62,8 @@ The rules are in site/src/rules. These hold for any aim, wind and luck.
 - With the same luck, a grain that's at least as large and as dense as another drifts no farther,
   and pyrite lands exactly where gold does if it's 3.8 times as wide.
 - The blanket that's offered next is never empty, and one is offered if any has gravel.
+- If any blanket looks pure enough, so does the one that's offered for the assay. By day, no other
+  would fetch more.
 
 **The pay**
 - One blanket can be assayed, once, and only after the eighth toss has landed. A round is bust just
@@ -92,7 +94,7 @@ its `sell` saving just what was collected. They say nothing of a call that panic
 - The formulas for a grain's weight and its drift, which the claims share with the code. They're
   compared with worked examples.
 - What's in each load, the wind, the arcs through the air, and when each grain comes down.
-- Which of the loaded blankets is offered next, which one the advice names, and what the lost gold
+- Which of the loaded blankets is offered for a toss, which one the advice names, and what the lost gold
   is worth.
 - The forecast, which is compared with the average of real tosses. By moonlight it has no mound for
   pyrite, and weighs pyrite as gold.

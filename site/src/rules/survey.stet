@@ -122,7 +122,7 @@ internal fn look_over(
     lost_worth: if is_dark { none } else { assay.worth(lost) },
     best_to_sell: if is_dark { none } else { tally.best_to_sell(tallies) },
     suggestion: if is_dark {
-      tally.suggest_in_the_dark(tally.loaded_blankets(seen), has_tosses_left)
+      tally.suggest_in_the_dark(tallies, has_tosses_left)
     } else {
       tally.suggest(tallies, has_tosses_left)
     },

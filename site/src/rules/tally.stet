@@ -71,15 +71,27 @@ pub fn best_to_sell(tallies: [Tally]) -> Tally? {
   tallies.filter(tally => tally.would_pass).max_by(tally => tally.worth)
 }
 
-// The blanket to offer next. While there are tosses left, that's the richest apart from the best
-// one to sell, so that a hasty player doesn't scatter it.
-pub fn suggest(tallies: [Tally], has_tosses_left: Bool) -> Blanket? {
-  claim if result is some(blanket) {
+// Whether an offer has gravel on it, if any blanket has.
+spec fn has_gravel(offer: Blanket?, tallies: [Tally]) -> Bool {
+  if offer is some(blanket) {
     any it in tallies {
       it.blanket == blanket and (it.would_pass or it.grains.size > 0)
     }
   } else {
     every it in tallies { it.grains.is_empty() }
+  }
+}
+
+// The blanket to offer next. While there are tosses left, that's the richest apart from the best
+// one to sell, so that a hasty player doesn't scatter it.
+pub fn suggest(tallies: [Tally], has_tosses_left: Bool) -> Blanket? {
+  claim has_gravel(result, tallies)
+  claim every other in tallies {
+    if other.would_pass and not has_tosses_left {
+      any it in tallies {
+        result == it.blanket and it.would_pass and it.worth >= other.worth
+      }
+    }
   }
 
   keeper = best_to_sell(tallies)?.blanket
@@ -111,18 +123,18 @@ pub fn Tally.glitter(self) -> Glitter? {
   }
 }
 
-// The usual suggestion would give the gold away, so this guesses that the best blanket is the one
-// that's farthest upwind.
-pub fn suggest_in_the_dark(loaded: [Blanket], has_tosses_left: Bool) -> Blanket? {
-  claim if result is some(blanket) { loaded.has(blanket) } else { loaded.is_empty() }
-
-  loaded.get(if has_tosses_left and loaded.size > 1 { 1 } else { 0 })
-}
-
-pub fn loaded_blankets(seen: [Resting]) -> List<Blanket> {
-  claim every blanket: Blanket {
-    result.has(blanket) == (grains_at(seen, :blanket(blanket)).size > 0)
+// In the dark, the blanket that looks richest is mostly pyrite. So this guesses that the best one
+// is the farthest upwind of those that look pure enough, and offers its neighbor downwind to toss.
+pub fn suggest_in_the_dark(tallies: [Tally], has_tosses_left: Bool) -> Blanket? {
+  claim has_gravel(result, tallies)
+  claim every other in tallies {
+    if other.would_pass and not has_tosses_left {
+      any it in tallies { result == it.blanket and it.would_pass }
+    }
   }
 
-  blankets.filter(blanket => grains_at(seen, :blanket(blanket)).size > 0)
+  loaded = tallies.filter(tally => not tally.grains.is_empty())
+  keeper = tallies.first_where(tally => tally.would_pass)?.blanket else try loaded.first()?.blanket
+  if not has_tosses_left { return keeper }
+  loaded.min_by(tally => (tally.blanket == keeper, tally.blanket < keeper, tally.blanket))?.blanket
 }

@@ -31,6 +31,16 @@ test "in the dark, gold and pyrite are measured together" {
   tallies = of_each_blanket(ground + [lying(:dust, 50, 3)], 70)
   expect tallies[2].glitter() == Glitter { percent: 81, millimeters: 4.0 }
   expect tallies[5].glitter() is none
-  loaded = loaded_blankets(ground)
-  expect suggest_in_the_dark(loaded, true) == 3 and suggest_in_the_dark(loaded, false) == 2
+}
+
+test "in the dark, the first blanket that looks pure enough is spared, or else the first of all" {
+  for (tallies, to_toss, to_sell) in [
+    (of_each_blanket(ground, 70), 3, 2),
+    (of_each_blanket(ground, 45), 3, 2),
+    (of_each_blanket(ground[1..], 70), 6, 3),
+    (of_each_blanket([lying(:dust, 9, 1), lying(:gold, 20, 2)], 70), 1, 2),
+  ] {
+    expect suggest_in_the_dark(tallies, true) == to_toss
+    expect suggest_in_the_dark(tallies, false) == to_sell
+  }
 }
