@@ -75,3 +75,9 @@ test "the next blanket is offered by its gold by day, and by its place by moonli
   toss(tab)
   expect tab.texts(css(".go")) == [offer]
 }
+
+test "by moonlight, the legend doesn't call every round grain gold" {
+  tab = open_game()
+  dig_at(tab, :wash)
+  expect tab.texts(css(".legend span")) == ["Gold or pyrite", "Dust"]
+}
