@@ -2,6 +2,7 @@
 import test_tabs { BrowserTab, css }
 import ./helpers { aim, dig_at, numbers, open_game, open_with_a_clean_toss, records, toss }
 import ./rules/diggings { Digging }
+import ./rules/grains { Grain, Mineral }
 
 with test_tabs
 
@@ -80,4 +81,16 @@ test "by moonlight, the legend doesn't call every round grain gold" {
   tab = open_game()
   dig_at(tab, :wash)
   expect tab.texts(css(".legend span")) == ["Gold or pyrite", "Dust"]
+}
+
+test "at each digging, the legend names each mineral once, beside the shape that it's drawn as" {
+  tab = open_game()
+  for digging in Digging.all {
+    dig_at(tab, digging)
+    for mineral in Mineral.all {
+      look = digging.looks_like(Grain { mineral, size: 20 }).mineral
+      entries = tab.texts(css(".legend span")).filter(it => it.lower_ascii().contains(mineral.name))
+      expect entries.size == 1 and entries == tab.texts(css(".specimen-{look.name}"))
+    }
+  }
 }
