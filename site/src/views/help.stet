@@ -1,8 +1,8 @@
 // How to play, and which grain is which.
 import widgets/dialog
 import widgets/shortcuts { KeyCaps }
+import ../game
 import ../rules/assay
-import ../rules/grains { Mineral }
 
 pub view Help(on.close) {
   <dialog.Dialog class="help" aria-label="How to play" on.close={on.close()}>
@@ -46,8 +46,12 @@ pub view Help(on.close) {
 
 pub view Legend() {
   <p class="legend">
-    for mineral in Mineral.all {
-      <span class="specimen-{mineral.name}">{mineral.label}</span>
+    if game.digging.is_dark() {
+      <span class="specimen-gold">"Gold or pyrite"</span>
+    } else {
+      <span class="specimen-gold">"Gold"</span>
+      <span class="specimen-pyrite">"Pyrite"</span>
     }
+    <span class="specimen-dust">"Dust"</span>
   </p>
 }
