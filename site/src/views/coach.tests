@@ -1,4 +1,4 @@
-import test_tabs { css }
+import test_tabs { BrowserTab, css }
 import ../helpers { aim, numbers, open_game, open_with_a_clean_toss, toss }
 
 with test_tabs
@@ -16,4 +16,19 @@ test "the advice names the best blanket once there is one" {
     css(".coach"),
     "Blanket 1 would fetch ${numbers(tab, ".blanket-1 .worth")[0]}.",
   )
+}
+
+fn throw_away(tab: BrowserTab, blanket: Int) {
+  tab.click(css(".blanket-{blanket}"))
+  aim(tab, 1040, 500)
+  toss(tab)
+}
+
+test "with one blanket left, the advice says how to keep it" {
+  set_time_limit(120s)
+  tab = open_game()
+  open_with_a_clean_toss(tab)
+  for blanket in 2..=6 { throw_away(tab, blanket) }
+  expect numbers(tab, ".blanket .count")[1..].sum() == 0 and tab.is_visible("2 tosses left")
+  expect tab.has_text(css(".coach"), "toss it as low as you can")
 }
