@@ -24,11 +24,16 @@ fn throw_away(tab: BrowserTab, blanket: Int) {
   toss(tab)
 }
 
-test "with one blanket left, the advice says how to keep it" {
+test "the advice asks for another blanket just while there is one, and then says how to keep the last" {
   set_time_limit(120s)
   tab = open_game()
   open_with_a_clean_toss(tab)
-  for blanket in 2..=6 { throw_away(tab, blanket) }
+  for blanket in 2..=6 {
+    throw_away(tab, blanket)
+    has_another = tab.count(css(".blanket:enabled")) > 1
+    expect tab.has_text(css(".coach"), "Toss another") == has_another
+    expect tab.has_text(css(".coach"), "toss it as low as you can") != has_another
+  }
+
   expect numbers(tab, ".blanket .count")[1..].sum() == 0 and tab.is_visible("2 tosses left")
-  expect tab.has_text(css(".coach"), "toss it as low as you can")
 }
