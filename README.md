@@ -31,7 +31,8 @@ load's gold earns two, and seven tenths earns three.
 
 - Purity is gold's share of the weight, and not of the count. It's shown rounded down, and so are
   the certificate's weights.
-- All eight tosses have to be made. A spare one can be spent on waste.
+- All eight tosses have to be made. A spare one can be spent on waste, and if there's none left, the
+  blanket that's for sale has to be tossed.
 - The load starts on blanket 1. If every grain is lost, the round ends with no assay.
 - While a toss plays out, the page counts its grains as "in the air".
 

@@ -30,7 +30,13 @@ fn sorting_advice() -> Text {
   }
 
   if game.survey.best_to_sell is some(best) {
-    "Blanket {best.blanket} would fetch ${best.worth.with_commas()}. Toss another so that its gold lands there and its pyrite flies past."
+    plan = if game.survey.on_blankets > best.grains.size {
+      "Toss another so that its gold lands there and its pyrite flies past."
+    } else {
+      "There’s no other, so stand over its left half and toss it as low as you can."
+    }
+
+    "Blanket {best.blanket} would fetch ${best.worth.with_commas()}. {plan}"
   } else {
     "No blanket is {game.digging.posted}% pure yet. Choose a rich one, and toss it high so that its gold lands on a clean blanket."
   }
