@@ -1,4 +1,4 @@
-import test_tabs { css }
+import test_tabs { BrowserTab, css, wait }
 import ../helpers { aim, numbers, open_game, play_eight_tosses, toss }
 
 with test_tabs
@@ -91,4 +91,19 @@ test "a certificate lists whole milligrams, and its gold comes to the pay at $10
   if assay.judge(sample, 1) is :paid(dollars) {
     expect milligrams_shown(sample, :gold) / 10 == dollars
   }
+}
+
+fn shows_its_stamp(tab: BrowserTab) -> Bool {
+  (paper, stamp) = (tab.bounding_box(css("dialog")), tab.bounding_box(css(".stamp")))
+  paper.y <= stamp.y and stamp.y + stamp.height <= paper.y + paper.height
+}
+
+test "the verdict is in view on a phone that's held sideways" {
+  set_time_limit(120s)
+  tab = open_game()
+  tab.resize(667, 375)
+  play_eight_tosses(tab)
+  tab.click("Assay blanket 1")
+  wait(2s)
+  expect shows_its_stamp(tab)
 }
