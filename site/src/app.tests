@@ -1,5 +1,5 @@
 import test_tabs { BoundingBox, BrowserTab, css, wait }
-import ./helpers { aim, dig_at, numbers, open_game, open_with_a_clean_toss, toss }
+import ./helpers { aim, dig_at, numbers, open_game, open_with_a_clean_toss, screens, toss }
 import ./rules/diggings { Digging }
 
 with test_tabs
@@ -207,10 +207,7 @@ test "the whole game is in view on a phone held either way, and holds still duri
   set_time_limit(120s)
   digging = each(Digging.mesa, Digging.wash)
   tab = open_game()
-  for (width, height) in [
-    (340, 560), (360, 640), (375, 667), (412, 781), (390, 844), (667, 375), (740, 360), (844, 390),
-    (932, 430), (768, 1024), (1024, 600),
-  ] {
+  for (width, height) in screens {
     tab.resize(width, height)
     dig_at(tab, digging)
     expect (width, height, misplaced(tab, width, height)) == (width, height, [])

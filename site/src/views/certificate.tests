@@ -1,5 +1,5 @@
 import test_tabs { BrowserTab, css, wait }
-import ../helpers { aim, numbers, open_game, play_eight_tosses, toss }
+import ../helpers { aim, numbers, open_game, play_eight_tosses, screens, toss }
 
 with test_tabs
 
@@ -98,12 +98,17 @@ fn shows_its_stamp(tab: BrowserTab) -> Bool {
   paper.y <= stamp.y and stamp.y + stamp.height <= paper.y + paper.height
 }
 
-test "the verdict is in view on a phone that's held sideways" {
+test "either verdict is in view without scrolling, on each screen" {
   set_time_limit(120s)
+  (blanket, verdict) = each((1, "Paid"), (2, "Rejected"))
   tab = open_game()
-  tab.resize(667, 375)
   play_eight_tosses(tab)
-  tab.click("Assay blanket 1")
+  tab.click(css(".blanket-{blanket}"))
+  tab.click("Assay blanket {blanket}")
   wait(2s)
-  expect shows_its_stamp(tab)
+  expect tab.has_text(css(".stamp"), verdict)
+  for (width, height) in screens {
+    tab.resize(width, height)
+    expect (width, height, shows_its_stamp(tab)) == (width, height, true)
+  }
 }
