@@ -106,7 +106,8 @@ its `sell` saving just what was collected. They say nothing of a call that panic
   what another tab has saved.
 - That the page shows no hint of a passing blanket at Moonlight Wash, and draws its pyrite as gold.
 - That the whole game is in view without scrolling at eleven screen sizes, down to 340 by 560
-  upright and 667 by 375 sideways. A dialog may have to be scrolled. No real phone has been tried.
+  upright and 667 by 375 sideways, and so is the assayer's stamp. The rest of a dialog may have to
+  be scrolled. No real phone has been tried.
 
 A page test that needs a pure blanket digs again until it gets one, so that it doesn't lean on one
 run of luck.

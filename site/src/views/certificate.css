@@ -39,6 +39,13 @@ button { border: 1px solid #8a6a44; background: none; color: inherit }
 button:hover { background: #fff8 }
 .onward { background: var(--gold); font-weight: 700 }
 
+/* On a phone that's held sideways, the verdict stands beside the findings. */
+@media (max-height: 520px) and (orientation: landscape) {
+  .certificate { display: grid; grid-template-columns: 6fr 5fr; align-items: center; gap: 1rem; width: min(44rem, 100vw - 1.5rem); max-width: none; padding: 1.5rem; font-size: 0.85rem }
+  .certificate :global(:is(th, td)) { height: auto; padding-block: 0.35rem }
+  h2, .stamp { font-size: 1.4rem }
+}
+
 @keyframes weigh { from { clip-path: inset(-4px 100% -4px 0) } to { clip-path: inset(-4px 0) } }
 @keyframes stamp { from { scale: 2.2; opacity: 0 } }
 @keyframes appear { from { opacity: 0 } }

@@ -22,28 +22,32 @@ pub view Certificate(report: Assay, sample: List<Grain>) {
     aria-label="Certificate of assay"
     on.close={@is_open = false}
   >
-    // The focus starts here, so that a key which is still held doesn't press a button.
-    <h2 tabindex="-1" autofocus>"Certificate of Assay"</h2>
-    <p class="origin">"Blanket {report.blanket}, from {game.digging.title}"</p>
-    <Findings sample={sample}/>
-    <Makeup sample={sample}/>
-    <p class="fineness">
-      <strong>"{assay.purity(sample)}% gold"</strong>
-      " by weight, against a posted {game.digging.posted}%"
-    </p>
-    match report.verdict {
-      :paid(dollars) => <Payment dollars={dollars}/>
-      :rejected => {
-        <p class="stamp rejected">"Rejected"</p>
-        <p class="remark">"“I buy gold, friend, not gravel.”"</p>
+    <div>
+      // The focus starts here, so that a key which is still held doesn't press a button.
+      <h2 tabindex="-1" autofocus>"Certificate of Assay"</h2>
+      <p class="origin">"Blanket {report.blanket}, from {game.digging.title}"</p>
+      <Findings sample={sample}/>
+      <Makeup sample={sample}/>
+      <p class="fineness">
+        <strong>"{assay.purity(sample)}% gold"</strong>
+        " by weight, against a posted {game.digging.posted}%"
+      </p>
+    </div>
+    <div>
+      match report.verdict {
+        :paid(dollars) => <Payment dollars={dollars}/>
+        :rejected => {
+          <p class="stamp rejected">"Rejected"</p>
+          <p class="remark">"“I buy gold, friend, not gravel.”"</p>
+        }
       }
-    }
-    <footer>
-      <button on.click={game.start(game.digging)}>"Dig here again"</button>
-      if report.verdict != :rejected and game.digging.next() is some(next) {
-        <button class="onward" on.click={game.start(next)}>"On to {next.title}"</button>
-      }
-    </footer>
+      <footer>
+        <button on.click={game.start(game.digging)}>"Dig here again"</button>
+        if report.verdict != :rejected and game.digging.next() is some(next) {
+          <button class="onward" on.click={game.start(next)}>"On to {next.title}"</button>
+        }
+      </footer>
+    </div>
   </dialog.Dialog>
 }
 
