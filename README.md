@@ -60,6 +60,7 @@ The rules are in site/src/rules. These hold for any aim, wind and luck.
   Each place counts just the grains that have come down on it, and the rest are in the air.
 - A toss moves each grain on its blanket to its landing point, and no other grain. It's refused, at
   no cost, just when that blanket is empty, eight tosses have been made, or one is still in the air.
+- Each thrown grain's arc is aimed at its landing point, and a toss ends just when the last is down.
 - With the same luck, a grain that's at least as large and as dense as another drifts no farther,
   and pyrite lands exactly where gold does if it's 3.8 times as wide.
 - The blanket that's offered next is never empty, and one is offered if any has gravel.

@@ -48,6 +48,12 @@ pub fn Dig.toss(edit self, blanket: Blanket, aim: Aim, time: F64, lucks: [Luck])
     }
   }
 
+  // Each sets out now, for the place where it will be counted.
+  claim if result and @shower is some(flying) {
+    flying.seconds == 0.0
+      and every arc in flying.arcs { identical(arc.to_x, F64(@round.ground[arc.index].x)) }
+  }
+
   if @shower is not none { return false }
   before = @round.ground
   if not @round.toss(blanket, aim, @digging.weather().during_toss(time, aim.height), lucks) {
@@ -70,9 +76,15 @@ fn tossed(
   (is_thrown, round)
 }
 
-// The shower ends when its last grain is down.
 pub fn Dig.let_fall(edit self, seconds: F64) {
   claim @round == old @round
+
+  // The shower ends just when its last grain is down.
+  claim if old @shower is some(was) {
+    (@shower is not none) == any arc in was.arcs { was.seconds + seconds < arc.lands_at }
+  } else {
+    @shower is none
+  }
 
   if edit @shower is some(falling) { falling.advance(seconds) }
   if @shower?.aloft_count() == 0 { @shower = none }
@@ -80,6 +92,13 @@ pub fn Dig.let_fall(edit self, seconds: F64) {
 
 // For each grain of the load, whether it has yet to come down.
 pub fn Dig.aloft(self) -> List<Bool> {
+  claim result.size == @round.ground.size
+  claim every i, is_aloft in result {
+    is_aloft
+      == (@shower is some(flying)
+        and any arc in flying.arcs { arc.index == i and flying.seconds < arc.lands_at })
+  }
+
   @shower?.aloft(@round.load.size) else List.filled(@round.load.size, false)
 }
 
