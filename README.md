@@ -95,7 +95,8 @@ its `sell` saving just what was collected. They say nothing of a call that panic
 
 - The formulas for a grain's weight and its drift, which the claims share with the code. They're
   compared with worked examples.
-- What's in each load, the wind, the arcs through the air, and when each grain comes down.
+- What's in each load, the wind, the shape and time of each arc, and that each toss has fresh luck.
+- That the fortune is the sum of the five records.
 - Which of the loaded blankets is offered for a toss, which one the advice names, and what the lost gold
   is worth.
 - The forecast, which is compared with the average of real tosses. By moonlight it has no mound for

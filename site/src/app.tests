@@ -108,6 +108,18 @@ test "any blanket can be thrown again, and the ones upwind of the toss don't sti
   expect before[3] > 0 and after[3] == 0 and after[..3] == before[..3]
 }
 
+// This toss splits the load between two blankets by luck alone.
+test "a grain has fresh luck in each toss" {
+  tab = open_game()
+  aim(tab, 310, 50)
+  for _ in 0..2 {
+    before = numbers(tab, ".blanket-1 .count")[0]
+    tab.click(css(".blanket-1"))
+    toss(tab)
+    expect 25 < 100 * numbers(tab, ".blanket-1 .count")[0] / before < 75
+  }
+}
+
 test "the game's keys do nothing while the help is open" {
   tab = open_game()
   tab.click("How to play")

@@ -52,6 +52,12 @@ test "a fortune adds up the best day at each digging" {
   expect fortune.total() == 940
 }
 
+test "every digging counts toward the fortune" {
+  var fortune = Fortune()
+  fortune.record(each(Digging.all), 40)
+  expect fortune.total() == 40
+}
+
 test "a record has room for all the gold in any load" {
   expect Pay.of(each(Digging.all).riches()) is not none
 }

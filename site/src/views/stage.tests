@@ -1,5 +1,5 @@
 import test_tabs { BrowserTab, TestColor, becomes_true, css, wait }
-import ../helpers { action, aim, dig_at, open_stage, toss }
+import ../helpers { action, aim, dig_at, numbers, open_stage, toss }
 import ../picture/frame { Frame }
 import ../picture/gravel { resting_y }
 import ../rules/dig { Dig }
@@ -59,6 +59,16 @@ test "the forecast's gold is drawn where the gold would land, and follows the ai
   wait(1s)
   expect tab.color_at(action, 420.0, frame.row_top() - 10.0).a < 100
   expect is_golden(tab.color_at(action, 920.0, frame.row_top() - 10.0))
+}
+
+test "the forecast follows the wind" {
+  set_time_limit(120s)
+  (tab, frame) = open_stage()
+  dig_at(tab, :pass)
+  while numbers(tab, ".gauge strong")[0] > 40 { wait(500ms) }
+  expect is_golden(tab.color_at(action, 380.0, frame.row_top() - 10.0))
+  while numbers(tab, ".gauge strong")[0] < 80 { wait(500ms) }
+  expect tab.color_at(action, 380.0, frame.row_top() - 10.0).a < 100
 }
 
 // Nothing else on the blankets has more green in it than red.
