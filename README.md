@@ -14,6 +14,15 @@ It's written in Stet, whose pages are experimental, and it has only been tried i
     stet prove
     stet test           # needs Chromium
 
+## Questions for the owner
+
+- **Should Moonlight Wash have a forecast?** It has one now, and where its mound lies all but tells a
+  practiced player whether a blanket would pass. Without it, aiming at night would be guesswork.
+- **May a player sell before the eighth toss?** Not now, so one who has thrown all the waste away
+  has to toss the clean blanket, and may spill some of it.
+- **Should a half-sorted load be saved?** Now the browser only asks before it's left, and a phone
+  may close a tab without asking.
+
 ## How to play
 
 | To | Pointer or finger | Keys |
@@ -38,14 +47,14 @@ load's gold earns two, and seven tenths earns three.
 
 ## What moonlight hides
 
-Until the assay, nothing at Moonlight Wash says which grains are gold and which are pyrite, what any
-blanket or the desert's share is worth, how pure a blanket is, or whether it would pass. That goes
-for the picture, the sounds, the cards, the advice and the blanket that's offered next.
+Until the assay, nothing at Moonlight Wash says outright which grains are gold and which are pyrite,
+what any blanket or the desert's share is worth, how pure a blanket is, or that it would pass. That
+goes for the picture, the sounds, the cards, the advice and the blanket that's offered next.
 
 The player still gets each grain's size and true flight, the forecast with gold and pyrite as one
 mound, and the whole load's worth. A card gives its count, its glitter's mean width, and the
-glitter's share of the weight. That share and the mound weigh all that glitters as gold. The mound
-lies where the grains would really land, so it's a strong clue.
+glitter's share of the weight. That share and the mound weigh all that glitters as gold, so a
+blanket "looks pure enough" if its share reaches the posted purity.
 
 ## What's proved
 
