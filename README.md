@@ -5,8 +5,8 @@ shovelful of gravel, and gold drops first, pyrite flies farther and dust farthes
 tosses to gather the gold on one blanket that's pure enough for the assayer.
 
 There are five diggings, from a steady dawn to a night when pyrite looks just like gold. Your best
-pay from each is kept in the browser. A load that's half sorted isn't, so the browser asks before you
-reload or leave one.
+pay from each is kept in the browser. A load that's half sorted isn't, so the browser asks before
+you reload or leave one.
 
 It's written in Stet, whose pages are experimental, and it has only been tried in Chromium.
 
@@ -16,8 +16,8 @@ It's written in Stet, whose pages are experimental, and it has only been tried i
 
 ## Questions for the owner
 
-- **Should Moonlight Wash have a forecast?** It has one now, and where its mound lies all but tells a
-  practiced player whether a blanket would pass. Without it, aiming at night would be guesswork.
+- **Should Moonlight Wash have a forecast?** It has one now, and where its mound lies all but tells
+  a practiced player whether a blanket would pass. Without it, aiming at night would be guesswork.
 - **May a player sell before the eighth toss?** Not now, so one who has thrown all the waste away
   has to toss the clean blanket, and may spill some of it.
 - **Should a half-sorted load be saved?** Now the browser only asks before it's left, and a phone
@@ -97,8 +97,9 @@ The rules are in site/src/rules. These hold for any aim, wind and luck.
   load inside rules/.
 
 **Where the proofs stop.** They cover the values that rules/ hands to the page, and not what the page
-draws or says with them. Nor do they cover game.stet passing on the player's blanket and aim, or
-its `sell` saving just what was collected. They say nothing of a call that panics.
+draws or says with them. Nor do they cover game.stet passing on the player's blanket and aim,
+taking up the blanket that's offered, or saving just what was collected. They say nothing of a call
+that panics.
 
 ## What's only tested
 
@@ -106,8 +107,8 @@ its `sell` saving just what was collected. They say nothing of a call that panic
   compared with worked examples.
 - What's in each load, the wind, the shape and time of each arc, and that each toss has fresh luck.
 - That the fortune is the sum of the five records.
-- Which of the loaded blankets is offered for a toss, which one the advice names, and what the lost gold
-  is worth.
+- Which of the loaded blankets is offered for a toss, which one the advice names, and what the lost
+  gold is worth.
 - The forecast, which is compared with the average of real tosses. By moonlight it has no mound for
   pyrite, and weighs pyrite as gold.
 - That each digging can be won with three stars, for one run of luck in a steady wind.

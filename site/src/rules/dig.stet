@@ -86,6 +86,10 @@ pub fn Dig.let_fall(edit self, seconds: F64) {
     @shower is none
   }
 
+  claim if old @shower is some(was) and @shower is some(now) {
+    identical(now.arcs, was.arcs) and identical(now.seconds, was.seconds + seconds)
+  }
+
   if edit @shower is some(falling) { falling.advance(seconds) }
   if @shower?.aloft_count() == 0 { @shower = none }
 }
