@@ -5,23 +5,13 @@ shovelful of gravel, and gold drops first, pyrite flies farther and dust farthes
 tosses to gather the gold on one blanket that's pure enough for the assayer.
 
 There are five diggings, from a steady dawn to a night when pyrite looks just like gold. Your best
-pay from each is kept in the browser. A load that's half sorted isn't, so the browser asks before
-you reload or leave one.
+pay from each is kept in the browser, and so is the load that you're sorting.
 
 It's written in Stet, whose pages are experimental, and it has only been tried in Chromium.
 
     stet run --watch    # serves the page, and prints its address
     stet prove
     stet test           # needs Chromium
-
-## Questions for the owner
-
-- **Should Moonlight Wash have a forecast?** It has one now, and where its mound lies all but tells
-  a practiced player whether a blanket would pass. Without it, aiming at night would be guesswork.
-- **May a player sell before the eighth toss?** Not now, so one who has thrown all the waste away
-  has to toss the clean blanket, and may spill some of it.
-- **Should a half-sorted load be saved?** Now the browser only asks before it's left, and a phone
-  may close a tab without asking.
 
 ## How to play
 
@@ -36,12 +26,30 @@ A high toss sorts, and a low one moves a pile whole. The mounds show where each 
 land if the wind holds, and the chart shows the wind that's coming. Any pay earns a star, half of the
 load's gold earns two, and seven tenths earns three.
 
+Nobody may sell before the eighth toss. A spare one can be spent on waste, and if there's none left,
+the blanket that's for sale has to be tossed. From the assay until the next load, the advice gives
+the certificate's blanket, purity and verdict.
+
+## What's saved
+
+- Opening the page resumes the saved load: its digging, every grain where it lay, and the tosses
+  left. The aim is that of the last toss, or else the opening aim. The chosen blanket is the one that
+  the game would offer. Every rule of a fresh load holds for a resumed one.
+- Coming back never gives a toss back, and never moves, adds, loses or changes a grain. A toss counts
+  once it's thrown, so whoever leaves while it's in the air finds it landed.
+- After a sale, a rejection or a bust, the page opens on a fresh load at the same digging. Starting
+  a load replaces the saved one, even before its first toss.
+- Each tab goes on with its own load. The one that last tossed, sold or started a load decides what's
+  resumed. Merely opening the page saves nothing.
+- The browser asks before leaving only when a half-sorted load couldn't be saved. Play goes on.
+- A saved load that can't be read, or that doesn't fit its digging's grains or the eight tosses, is
+  dropped for a fresh one at Greenhorn Flat.
+- Only selling a blanket changes the fortune. A damaged fortune is an empty one.
+
 ## Where the spec was silent
 
 - Purity is gold's share of the weight, and not of the count. It's shown rounded down, and so are
   the certificate's weights.
-- All eight tosses have to be made. A spare one can be spent on waste, and if there's none left, the
-  blanket that's for sale has to be tossed.
 - The load starts on blanket 1. If every grain is lost, the round ends with no assay.
 - While a toss plays out, the page counts its grains as "in the air".
 
@@ -54,7 +62,8 @@ goes for the picture, the sounds, the cards, the advice and the blanket that's o
 The player still gets each grain's size and true flight, the forecast with gold and pyrite as one
 mound, and the whole load's worth. A card gives its count, its glitter's mean width, and the
 glitter's share of the weight. That share and the mound weigh all that glitters as gold, so a
-blanket "looks pure enough" if its share reaches the posted purity.
+blanket "looks pure enough" if its share reaches the posted purity. The forecast stays, though it
+tells a practiced player a lot, since reading the flight is the skill there.
 
 ## What's proved
 
