@@ -1,5 +1,5 @@
 import test_tabs { wait }
-import ./helpers { action, open_stage, toss }
+import ./helpers { action, aim, aim_of, open_stage, toss }
 
 with test_tabs
 
@@ -34,6 +34,23 @@ test "sliding down to the blankets calls off the toss" {
   tab.point_at(action, 300.0, stage.row_top() + 20.0)
   tab.pointer_up()
   expect tab.is_visible("8 tosses left")
+}
+
+test "sliding down to the blankets puts the aim back, and so does Escape" {
+  (tab, stage) = open_stage()
+  tab.point_at(action, 150.0, 200.0)
+  tab.pointer_down()
+  wait(1s)
+  tab.point_at(action, 150.0, stage.row_top() + 20.0)
+  tab.pointer_up()
+  expect aim_of(tab) == "180, 380" and tab.is_visible("8 tosses left")
+
+  aim(tab, 300, 200)
+  tab.point_at(action, 900.0, 200.0)
+  tab.pointer_down()
+  tab.press("escape")
+  tab.pointer_up()
+  expect aim_of(tab) == "300, 200" and tab.is_visible("8 tosses left")
 }
 
 test "neither a second finger nor an interrupted touch tosses" {

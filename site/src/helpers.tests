@@ -25,6 +25,8 @@ pub fn aim(tab: BrowserTab, stand: Int, height: Int) {
   tab.type("How high", "{height}")
 }
 
+pub fn aim_of(tab: BrowserTab) -> Text { "{tab.value("Where to stand")}, {tab.value("How high")}" }
+
 // Tosses the chosen blanket, and waits for it to land.
 pub fn toss(tab: BrowserTab) {
   tab.click(css(".go"))
