@@ -1,4 +1,4 @@
-import test_tabs { wait }
+import test_tabs { BrowserTab, wait }
 import ./helpers { action, aim, aim_of, open_stage, toss }
 
 with test_tabs
@@ -53,14 +53,59 @@ test "sliding down to the blankets puts the aim back, and so does Escape" {
   expect aim_of(tab) == "300, 200" and tab.is_visible("8 tosses left")
 }
 
+type Ending = let_go | slide_down | escape | interrupt | leave_the_window
+
+fn end_the_drag(tab: BrowserTab, stage: Frame, ending: Ending) {
+  match ending {
+    :let_go => {}
+    :slide_down => tab.finger_move(action, 500.0, stage.row_top() + 20.0)
+    :escape => tab.press("escape")
+    :interrupt => return tab.cancel_touch()
+    :leave_the_window => {
+      tab.hide()
+      tab.show()
+    }
+  }
+
+  tab.finger_up()
+}
+
+test "however a drag ends, its aim is kept if it made a toss, and is otherwise put back" {
+  (ending, tosses_by_key) = (each(Ending.all), each(false, true))
+  (tab, stage) = open_stage()
+  aim(tab, 300, 200)
+  tab.finger_down(action, 700.0, 100.0)
+  tab.finger_move(action, 400.0, stage.path() / 2.0)
+  wait(1s)
+  if tosses_by_key { tab.press("space") }
+  end_the_drag(tab, stage, ending)
+  while tab.is_visible("In the air…") { wait(500ms) }
+  if tosses_by_key or ending == :let_go {
+    expect aim_of(tab) == "400, 230" and tab.is_visible("7 tosses left")
+  } else {
+    expect aim_of(tab) == "300, 200" and tab.is_visible("8 tosses left")
+  }
+}
+
+test "Space during a drag tosses from where the pointer is" {
+  (tab, _) = open_stage()
+  tab.point_at(action, 300.0, 200.0)
+  tab.pointer_down()
+  tab.press("space")
+  tab.pointer_up()
+  wait(5s)
+  expect tab.value("Where to stand") == "300" and tab.is_visible("7 tosses left")
+}
+
 test "neither a second finger nor an interrupted touch tosses" {
   (tab, _) = open_stage()
   tab.finger_down(action, 300.0, 200.0)
   tab.finger_down(action, 800.0, 200.0, finger: 2)
   wait(1s)
   tab.finger_up(finger: 2)
+  expect tab.value("Where to stand") == "300"
   tab.cancel_touch()
-  expect tab.value("Where to stand") == "300" and tab.is_visible("8 tosses left")
+  expect aim_of(tab) == "180, 380" and tab.is_visible("8 tosses left")
   tab.finger_down(action, 350.0, 200.0)
   wait(1s)
   tab.finger_up()
