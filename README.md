@@ -22,6 +22,10 @@ It's written in Stet, whose pages are experimental, and it has only been tried i
 | Toss | Let go, or press the big button | Space |
 | Call off a drag | Slide down to the blankets | Escape |
 
+Calling off a drag puts back the aim from before the press. So does an interrupted touch, or the
+window losing the focus. A quick tap in the sky moves the aim, and a toss that's made during a drag
+keeps the dragged one.
+
 A high toss sorts, and a low one moves a pile whole. The mounds show where each mineral is likely to
 land if the wind holds, and the chart shows the wind that's coming. Any pay earns a star, half of the
 load's gold earns two, and seven tenths earns three.

@@ -2,11 +2,12 @@
 import ./game
 import ./picture/frame { Frame }
 import ./rules/field
+import ./rules/flight { Aim }
 
 // A quicker tap only moves the aim, since tosses are too few to spend by accident.
 const seconds_to_arm = 0.25
 
-type Grip { pointer: Int, since: F64, is_in_sky: Bool = true }
+type Grip { pointer: Int, since: F64, aim_before: Aim, is_in_sky: Bool = true }
 
 var grip: Grip? = none
 
@@ -19,7 +20,7 @@ pub fn press(event: PointerEvent) {
   if not is_in_sky(event) {
     if field.place_at(along_row(event)) is :blanket(blanket) { game.choose(blanket) }
   } else if game.phase == :aiming {
-    @grip = Grip { pointer: event.id, since: game.time }
+    @grip = Grip { pointer: event.id, since: game.time, aim_before: game.aim }
     drag(event)
   }
 }
@@ -33,24 +34,31 @@ pub fn drag(event: PointerEvent) {
 }
 
 pub fn release(event: PointerEvent) {
-  if @grip?.pointer != event.id { return }
+  held = @grip else return
+  if held.pointer != event.id { return }
+  if not held.is_in_sky { return call_off() }
   if @is_armed { game.toss() }
-  cancel()
+  @grip = none
 }
 
-pub fn cancel() { @grip = none }
+pub fn call_off() {
+  held = @grip else return
+  game.take_aim(held.aim_before.stand, held.aim_before.height)
+  @grip = none
+}
 
-// A toss that's made by a key while the pointer is held mustn't be followed by a second one.
-task cancel_when_play_moves_on {
+// A toss that's made by a key while the pointer is held keeps its aim, and mustn't be followed by a
+// second one.
+task let_go_when_play_moves_on {
   restart on game.phase
 
-  cancel()
+  @grip = none
 }
 
-task cancel_on_leaving {
+task call_off_on_leaving {
   loop {
     await Window.wait_for(["blur"])
-    cancel()
+    call_off()
   }
 }
 

@@ -33,6 +33,6 @@ pub fn press(event: KeyEvent) {
       Window.focus("go")
     }
     :proceed => if not event.repeat { game.proceed() }
-    :call_off => grip.cancel()
+    :call_off => grip.call_off()
   }
 }

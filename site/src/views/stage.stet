@@ -21,7 +21,7 @@ pub view Stage() {
       on.pointerdown={grip.press(event)}
       on.pointermove={grip.drag(event)}
       on.pointerup={grip.release(event)}
-      on.pointercancel={grip.cancel()}
+      on.pointercancel={grip.call_off()}
       on.contextmenu={event.prevent_default()}
       on.mount={await scene.paint_action(element)}
     ></canvas>
