@@ -1,6 +1,8 @@
 // A line of advice that suits the moment. It's also how a screen reader hears a toss's result.
 import ../game
 import ../grip
+import ../rules/assay
+import ../rules/dig { Report }
 import ../rules/diggings
 
 pub view Coach() {
@@ -14,7 +16,7 @@ fn advice() -> Text {
     :aiming => sorting_advice()
     :flying => "The wind does the washing…"
     :choosing => selling_advice()
-    :assayed => "The assayer has spoken. There’s more gravel where that came from."
+    :assayed => verdict_of(game.report else panic("an assayed round has a report"))
     :bust => "The desert has taken every grain. Next time, stand farther upwind or toss lower."
   }
 }
@@ -51,4 +53,13 @@ fn selling_advice() -> Text {
   }
 
   "That’s eight tosses. Choose one blanket for the assayer. {outlook}"
+}
+
+fn verdict_of(report: Report) -> Text {
+  outcome = match report.assay.verdict {
+    :paid(dollars) => "fetched ${dollars.with_commas()}"
+    :rejected => "was rejected"
+  }
+
+  "Blanket {report.assay.blanket} was {assay.purity(report.sample)}% gold, and {outcome}."
 }

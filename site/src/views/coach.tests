@@ -1,5 +1,7 @@
 import test_tabs { BrowserTab, css }
-import ../helpers { aim, numbers, open_game, open_with_a_clean_toss, toss }
+import ../helpers { aim, numbers, open_game, open_with_a_clean_toss, play_eight_tosses, toss }
+import ../rules/grains { Grain }
+import ../rules/round { Assay }
 
 with test_tabs
 
@@ -36,4 +38,31 @@ test "the advice asks for another blanket just while there is one, and then says
   }
 
   expect numbers(tab, ".blanket .count")[1..].sum() == 0 and tab.is_visible("2 tosses left")
+}
+
+// The gold is 19 parts in 24 of the weight, though it's only half of the count.
+test "a verdict gives the blanket, its purity by weight and its pay" {
+  sample = [Grain { mineral: :gold, size: 20 }, Grain { mineral: :pyrite, size: 20 }]
+  expect verdict_of(Report { assay: Assay { blanket: 1, verdict: :paid(2406) }, sample })
+    == "Blanket 1 was 79% gold, and fetched $2,406."
+  expect verdict_of(Report { assay: Assay { blanket: 3, verdict: :rejected }, sample })
+    == "Blanket 3 was 79% gold, and was rejected."
+}
+
+test "the advice gives the certificate's figures until the next load" {
+  set_time_limit(120s)
+  blanket = each(1, 2)
+  tab = open_game()
+  play_eight_tosses(tab)
+  tab.click(css(".blanket-{blanket}"))
+  tab.click("Assay blanket {blanket}")
+  purity = numbers(tab, ".fineness strong")[0]
+  outcome = if blanket == 1 { "fetched ${numbers(tab, ".stamp")[0]}" } else { "was rejected" }
+  tab.press("escape")
+
+  // Trying to choose another blanket mustn't change it.
+  tab.press("5")
+  expect tab.texts(css(".coach")) == ["Blanket {blanket} was {purity}% gold, and {outcome}."]
+  tab.click("Dig a new load")
+  expect tab.has_text(css(".coach"), "drag in the sky")
 }
