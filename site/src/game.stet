@@ -4,17 +4,15 @@ import storage
 import ./rules/dig as digs { Dig }
 import ./rules/diggings { Digging }
 import ./rules/field { Blanket }
-import ./rules/flight { Aim, Luck }
+import ./rules/flight { Aim, Luck, opening_aim }
 import ./rules/fortune as fortunes { Fortune }
 import ./rules/round { tosses_per_load }
 import ./rules/survey as surveys { Survey }
 import ./rules/wind
 
-const first_aim = Aim { stand: 180, height: 380 }
-
 var dig = Dig(:flat)
 pub var chosen: Blanket = 1
-pub var aim = first_aim
+pub var aim = opening_aim
 
 // The wind's clock, in seconds. It starts anywhere, so that no two visits get the same gusts.
 pub var time = F64(Random.below(10_000))
@@ -42,7 +40,7 @@ pub live has_work_to_lose = @has_begun and @phase is not :assayed | :bust
 pub fn start(place: Digging) {
   @dig = Dig(place)
   @chosen = 1
-  @aim = first_aim
+  @aim = opening_aim
 }
 
 pub fn choose(blanket: Blanket) {

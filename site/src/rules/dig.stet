@@ -4,7 +4,7 @@ import ./field { Blanket, Place, place_at }
 import ./flight { Aim, Luck, WindSpeed }
 import ./forecast { Mound }
 import ./grains { Grain }
-import ./round { Assay, Resting, Round, grains_at, tosses_per_load }
+import ./round { Assay, Resting, Round, TossCount, grains_at, tosses_per_load }
 import ./shower as showers { Shower }
 
 pub type Dig {
@@ -24,6 +24,10 @@ pub fn Dig.new(digging: Digging) -> Dig {
   claim result.shower is none
 
   Dig { digging, round: Round(digging.load(), digging.posted) }
+}
+
+internal fn Dig.resumed(digging: Digging, positions: [Int], tosses_made: TossCount) -> Dig? {
+  Dig { digging, round: try Round.resumed(digging.load(), digging.posted, positions, tosses_made) }
 }
 
 pub fn Dig.tosses_left(self) -> Int { tosses_per_load - @round.tosses_made }
@@ -169,7 +173,7 @@ pub fn Dig.phase(self) -> Phase {
     :flying
   } else if @round.assay is not none {
     :assayed
-  } else if @round.ground.all(resting => place_at(resting.x) == :desert) {
+  } else if @round.is_all_lost() {
     :bust
   } else if @round.tosses_made == tosses_per_load {
     :choosing

@@ -17,6 +17,8 @@ pub type WindSpeed = Int where 0 <= it <= max_wind
 
 pub data Aim { stand: Stand, height: Height }
 
+pub const opening_aim = Aim { stand: 180, height: 380 }
+
 // What chance does to one grain in one toss.
 pub data Luck {
   // How much wind it catches as it spins, in percent of the usual.

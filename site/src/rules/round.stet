@@ -6,6 +6,8 @@ import ./grains { Grain }
 
 pub const tosses_per_load = 8
 
+pub type TossCount = Int where 0 <= it <= tosses_per_load
+
 // A grain, and where it lies.
 pub data Resting { grain: Grain, x: Int }
 
@@ -16,7 +18,7 @@ pub type Round {
   pub readonly load: List<Grain>,
   pub readonly posted: PostedPurity,
   pub readonly ground: List<Resting>,
-  pub readonly tosses_made: Int where 0 <= it <= tosses_per_load = 0,
+  pub readonly tosses_made: TossCount = 0,
   pub readonly assay: Assay? = none,
 }
   // Every grain of the starting load is somewhere, with the mineral and the size that it began
@@ -66,6 +68,18 @@ pub fn Round.new(load: [Grain], posted: PostedPurity) -> Round {
   Round { load, posted, ground }
 }
 
+// A round that's under way, with a position for each grain of the load.
+internal fn Round.resumed(
+  load: [Grain],
+  posted: PostedPurity,
+  positions: [Int],
+  tosses_made: TossCount,
+) -> Round? {
+  if positions.size != load.size { return none }
+  ground = List.filled_by(load.size, i => Resting { grain: load[i], x: positions[i] })
+  Round { load, posted, ground, tosses_made }
+}
+
 pub fn grains_at(ground: [Resting], place: Place) -> List<Grain> {
   ground.filter(resting => place_at(resting.x) == place).map(resting => resting.grain)
 }
@@ -77,6 +91,8 @@ pub fn Round.has_grains_on(self, blanket: Blanket) -> Bool {
 
   @ground.any(resting => place_at(resting.x) == :blanket(blanket))
 }
+
+pub fn Round.is_all_lost(self) -> Bool { @ground.all(resting => place_at(resting.x) == :desert) }
 
 // Throws all that's on a blanket, with a Luck for each grain of the load. Returns false if it
 // can't.
