@@ -14,8 +14,11 @@ import ./views/masthead { Masthead }
 import ./views/stage { Stage }
 import ./views/territory { Territory }
 
-// Nothing but an assay and the sound's switch can change what's saved.
-claim never uses Storage.set except [game.sell, sound.toggle]
+// Only a new load, a toss, an assay and the sound's switch save anything. Opening the page doesn't.
+claim never uses Storage.set except [game.start, game.toss, game.sell, sound.toggle]
+
+// Nothing but an assay and the sound's switch can save more than the load.
+claim never uses Storage.set except [game.save_load, game.sell, sound.toggle]
 
 var shows_territory = false
 var shows_help = false

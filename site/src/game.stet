@@ -1,6 +1,7 @@
 // The state of the game that's being played, and the moves that change it.
 import random
 import storage
+import ./rules/bookmark
 import ./rules/dig as digs { Dig }
 import ./rules/diggings { Digging }
 import ./rules/field { Blanket }
@@ -10,9 +11,14 @@ import ./rules/round { tosses_per_load }
 import ./rules/survey as surveys { Survey }
 import ./rules/wind
 
-var dig = Dig(:flat)
-pub var chosen: Blanket = 1
-pub var aim = opening_aim
+const load_key = "load"
+
+// The saved load is read just once, so that each tab goes on with its own.
+var opening = bookmark.resume(Storage.get(:local, load_key))
+
+var dig = @opening.dig
+pub var chosen: Blanket = @opening.chosen
+pub var aim = @opening.aim
 
 // The wind's clock, in seconds. It starts anywhere, so that no two visits get the same gusts.
 pub var time = F64(Random.below(10_000))
@@ -41,6 +47,7 @@ pub fn start(place: Digging) {
   @dig = Dig(place)
   @chosen = 1
   @aim = opening_aim
+  save_load()
 }
 
 pub fn choose(blanket: Blanket) {
@@ -59,13 +66,21 @@ pub fn toss() {
   if @phase != :aiming { return }
   var rng = random.new(Random.below(1_000_000_000))
   lucks = List.filled_by(@load_size, _ => Luck.draw(edit rng))
-  _ = @dig.toss(@chosen, @aim, @time, lucks)
+  if @dig.toss(@chosen, @aim, @time, lucks) { save_load() }
 }
 
 fn sell() {
   if not @dig.send_to_assayer(@chosen) { return }
+  save_load()
   assayed = @dig
   @saved_fortune.change(it => it.collect(assayed))
+}
+
+fn save_load() {
+  // This is no way to reach the fortune.
+  claim before Storage.set(_, key, _) { key == "load" }
+
+  _ = Storage.set(:local, load_key, bookmark.write(@dig, @aim))
 }
 
 // Does whatever comes next, which is what the big button offers.

@@ -67,6 +67,30 @@ test "by moonlight, nothing shows that a blanket would pass until it's paid for"
   expect records(tab) == ["", "", "", "", "Best ${paid.with_commas()}"]
 }
 
+test "moonlight hides as much of a resumed load, and the advice keeps its verdict" {
+  set_time_limit(120s)
+  tab = open_game()
+  dig_at(tab, :wash)
+  toss(tab)
+  tab.reload()
+  expect_no_hint(tab, sorting_advice)
+  for _ in 1..8 { toss(tab) }
+  tab.reload()
+  expect tab.is_visible("0 tosses left") and tab.has_text(css(".cards"), "glitter")
+  expect_no_hint(tab, selling_advice)
+
+  blanket = numbers(tab, ".go")[0]
+  tab.click("Assay blanket {blanket}")
+  (purity, pay) = (numbers(tab, ".fineness strong")[0], numbers(tab, ".fortune")[0])
+  outcome = if tab.is_visible("Rejected") { "was rejected" } else { "fetched ${pay.with_commas()}" }
+  tab.press("escape")
+  expect tab.texts(css(".coach")) == ["Blanket {blanket} was {purity}% gold, and {outcome}."]
+
+  tab.reload()
+  expect tab.texts(css("header dd")) == ["Moonlight Wash", "85%", "${pay.with_commas()}"]
+  expect numbers(tab, ".blanket .count") == [720, 0, 0, 0, 0, 0] and tab.is_visible("8 tosses left")
+}
+
 // This toss leaves nearly all of the gold on blanket 1, and spills a little dust onto blanket 2.
 test "the next blanket is offered by its gold by day, and by its place by moonlight" {
   (digging, offer) = each((Digging.flat, "Toss blanket 1"), (Digging.wash, "Toss blanket 2"))

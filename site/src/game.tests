@@ -1,0 +1,135 @@
+// Leaving the page, and coming back to it.
+import json
+import test_tabs { BrowserTab, css, wait }
+import ./helpers { aim_of, dig_at, numbers, open_game, play_eight_tosses }
+
+with test_tabs
+
+fn reading_of(tab: BrowserTab) -> List<Text> {
+  tab.texts(css("header dd, .coach, .cards, .tosses, .go, .ledger")) + [aim_of(tab)]
+}
+
+fn expect_a_fresh_load(tab: BrowserTab, title: Str, grains: Int) {
+  expect tab.texts(css("header dd"))[0] == title and tab.is_visible("8 tosses left")
+  expect numbers(tab, ".blanket .count") == [grains, 0, 0, 0, 0, 0]
+  expect aim_of(tab) == "180, 380" and tab.is_visible("Toss blanket 1")
+}
+
+test "a reload resumes the load, with the last toss's aim and the blanket that was offered" {
+  tab = open_game()
+  dig_at(tab, :mesa)
+  helpers.aim(tab, 150, 400)
+  for _ in 0..2 { helpers.toss(tab) }
+  before = reading_of(tab)
+  helpers.aim(tab, 600, 100)
+  tab.click(css(".blanket-5"))
+  tab.reload()
+  expect reading_of(tab) == before
+  expect tab.texts(css("header dd"))[0] == "Miser’s Mesa" and tab.is_visible("6 tosses left")
+  expect aim_of(tab) == "150, 400" and numbers(tab, ".cards .count").sum() == 680
+}
+
+test "a toss that's left in the air is found landed, just where it was headed" {
+  tab = open_game()
+  tab.click("Toss blanket 1")
+  other = open_game()
+  expect tab.is_visible("In the air…") and not other.is_visible("In the air…")
+  found = reading_of(other)
+  wait(5s)
+  expect reading_of(tab) == found
+}
+
+test "a reload in the middle of a toss doesn't give it back, and another changes nothing" {
+  tab = open_game()
+  tab.click("Toss blanket 1")
+  wait(1s)
+  expect tab.has_text(css(".ledger"), "in the air")
+  tab.reload()
+  expect tab.is_visible("7 tosses left") and not tab.has_text(css(".ledger"), "in the air")
+  expect numbers(tab, ".cards .count").sum() == 550
+  before = reading_of(tab)
+  tab.reload()
+  expect reading_of(tab) == before
+}
+
+test "a toss that will lose every grain leaves a fresh load at the same digging" {
+  tab = open_game()
+  dig_at(tab, :gulch)
+  helpers.aim(tab, 1040, 500)
+  tab.click("Toss blanket 1")
+  wait(each(1s, 6s))
+  tab.reload()
+  expect_a_fresh_load(tab, "Fool’s Gulch", 600)
+}
+
+test "a resumed load is assayed as its card promised, and only once" {
+  set_time_limit(120s)
+  blanket = each(1, 2)
+  tab = open_game()
+  play_eight_tosses(tab, :gulch)
+  pay = if blanket == 1 { numbers(tab, ".blanket-1 .worth")[0] } else { 0 }
+  tab.reload()
+  expect numbers(tab, ".fortune") == [0]
+  tab.click(css(".blanket-{blanket}"))
+  tab.click("Assay blanket {blanket}")
+  expect tab.is_visible("Rejected") == (blanket == 2)
+  tab.reload()
+  expect_a_fresh_load(tab, "Fool’s Gulch", 600)
+  expect numbers(tab, ".fortune") == [pay]
+}
+
+test "a new load replaces the saved one before its first toss" {
+  tab = open_game()
+  helpers.toss(tab)
+  dig_at(tab, :pass)
+  helpers.aim(tab, 600, 100)
+  tab.reload()
+  expect_a_fresh_load(tab, "Widow’s Pass", 640)
+}
+
+test "two tabs each go on with their own load, and the last to move decides what's resumed" {
+  set_time_limit(120s)
+  (first, second) = (open_game(), open_game())
+  expect first.stored_keys(:local).is_empty()
+  dig_at(first, :mesa)
+  expect_a_fresh_load(second, "Greenhorn Flat", 550)
+
+  // The first tab's toss is thrown sooner, and lands later.
+  helpers.aim(second, 690, 50)
+  first.click("Toss blanket 1")
+  second.click("Toss blanket 1")
+  wait(5s)
+  third = open_game()
+  expect reading_of(third) == reading_of(second)
+  expect numbers(first, ".cards .count").sum() == 680 and first.is_visible("7 tosses left")
+
+  helpers.toss(first)
+  expect reading_of(third) == reading_of(second) and second.is_visible("7 tosses left")
+  second.close()
+  third.reload()
+  expect reading_of(third) == reading_of(first) and third.is_visible("6 tosses left")
+}
+
+type Damage = unreadable | a_grain_short | nine_tosses
+
+fn damaged(saved: Str, damage: Damage) -> Text {
+  match damage {
+    :unreadable => "gold!"
+    :a_grain_short => saved.cut_last(',').0 + "]}}"
+    :nine_tosses => saved.replace(`"tosses_made":1`, `"tosses_made":9`)
+  }
+}
+
+test "a damaged load is dropped for a fresh one at Greenhorn Flat, and the fortune is untouched" {
+  damage = each(Damage.all)
+  tab = open_game()
+  tab.store(:local, "fortune", `{"best_pay": [["flat", 900]]}`)
+  dig_at(tab, :pass)
+  helpers.toss(tab)
+  text = damaged(tab.stored(:local, "load") else panic("nothing was saved"), damage)
+  if damage != :unreadable { expect json.parse(text) succeeds }
+  tab.store(:local, "load", text)
+  tab.reload()
+  expect_a_fresh_load(tab, "Greenhorn Flat", 550)
+  expect tab.texts(css(".fortune")) == ["$900"] and tab.stored(:local, "load") == text
+}
