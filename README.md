@@ -45,7 +45,8 @@ the certificate's blanket, purity and verdict.
   a load replaces the saved one, even before its first toss.
 - Each tab goes on with its own load. The one that last tossed, sold or started a load decides what's
   resumed. Merely opening the page saves nothing.
-- The browser asks before leaving only when a half-sorted load couldn't be saved. Play goes on.
+- The browser asks before leaving only when a half-sorted load couldn't be saved. Play goes on. The
+  save before it is erased, since resuming that would give a toss back.
 - A saved load that can't be read, or that doesn't fit its digging's grains or the eight tosses, is
   dropped for a fresh one at Greenhorn Flat.
 - Only selling a blanket changes the fortune. A damaged fortune is an empty one.

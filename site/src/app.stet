@@ -35,7 +35,7 @@ action close_dialogs() {
 }
 
 task warn_before_leaving {
-  run while game.has_work_to_lose
+  run while game.has_unsaved_work
 
   await router.ask_before_leaving("Give up the load that you’re sorting?")
 }

@@ -129,9 +129,11 @@ test "the game's keys do nothing while the help is open" {
   expect tab.count(css("dialog")) == 0 and tab.is_visible("8 tosses left")
 }
 
-test "the browser asks before a reload loses a half-sorted load" {
+test "with storage full, a toss lands as usual, and the browser asks before a reload loses it" {
   tab = open_game()
+  tab.set_storage_full(true)
   toss(tab)
+  expect tab.is_visible("7 tosses left") and check_the_counts(tab, 550) == 0
   tab.reload()
   expect tab.browser_messages() == ["Leave site?"]
 }
@@ -164,15 +166,16 @@ fn play_until(tab: BrowserTab, progress: Progress) {
 
 test "each way out of a round warns just when there's something to lose" {
   set_time_limit(120s)
-  progress = each(Progress.all)
+  (progress, is_storage_full) = (each(Progress.all), each(false, true))
   tab = open_game()
+  tab.set_storage_full(is_storage_full)
   play_until(tab, progress)
   warnings = if progress.has_something_to_lose { 1 } else { 0 }
   tab.click("Diggings")
   expect tab.count(css("dialog .warning")) == warnings
   tab.click("Stay here")
   tab.reload()
-  expect tab.browser_messages().size == warnings
+  expect tab.browser_messages().size == if is_storage_full { warnings } else { 0 }
 }
 
 test "sound stays off once it's turned off" {

@@ -19,6 +19,7 @@ var opening = bookmark.resume(Storage.get(:local, load_key))
 var dig = @opening.dig
 pub var chosen: Blanket = @opening.chosen
 pub var aim = @opening.aim
+var has_save_failed = false
 
 // The wind's clock, in seconds. It starts anywhere, so that no two visits get the same gusts.
 pub var time = F64(Random.below(10_000))
@@ -42,6 +43,7 @@ pub live mounds = @dig.mounds(@chosen, @aim, @wind_speed)
 pub live phase = @dig.phase()
 pub live can_choose = @phase is :aiming | :choosing
 pub live has_work_to_lose = @has_begun and @phase is not :assayed | :bust
+pub live has_unsaved_work = @has_work_to_lose and @has_save_failed
 
 pub fn start(place: Digging) {
   @dig = Dig(place)
@@ -80,7 +82,10 @@ fn save_load() {
   // This is no way to reach the fortune.
   claim before Storage.set(_, key, _) { key == "load" }
 
-  _ = Storage.set(:local, load_key, bookmark.write(@dig, @aim))
+  @has_save_failed = not Storage.set(:local, load_key, bookmark.write(@dig, @aim))
+
+  // Resuming the save before this one would give back a toss, or a blanket that's been sold.
+  if @has_save_failed { _ = Storage.set(:local, load_key, none) }
 }
 
 // Does whatever comes next, which is what the big button offers.

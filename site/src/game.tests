@@ -24,7 +24,7 @@ test "a reload resumes the load, with the last toss's aim and the blanket that w
   helpers.aim(tab, 600, 100)
   tab.click(css(".blanket-5"))
   tab.reload()
-  expect reading_of(tab) == before
+  expect reading_of(tab) == before and tab.browser_messages().is_empty()
   expect tab.texts(css("header dd"))[0] == "Miser’s Mesa" and tab.is_visible("6 tosses left")
   expect aim_of(tab) == "150, 400" and numbers(tab, ".cards .count").sum() == 680
 }
@@ -108,6 +108,28 @@ test "two tabs each go on with their own load, and the last to move decides what
   second.close()
   third.reload()
   expect reading_of(third) == reading_of(first) and third.is_visible("6 tosses left")
+}
+
+test "a toss that couldn't be saved isn't given back by the save before it" {
+  tab = open_game()
+  dig_at(tab, :mesa)
+  helpers.toss(tab)
+  tab.set_storage_full(true)
+  helpers.toss(tab)
+  tab.reload()
+  expect tab.browser_messages() == ["Leave site?"]
+  expect_a_fresh_load(tab, "Greenhorn Flat", 550)
+}
+
+test "once there's room again, the next toss saves the whole load" {
+  tab = open_game()
+  tab.set_storage_full(true)
+  helpers.toss(tab)
+  tab.set_storage_full(false)
+  helpers.toss(tab)
+  before = reading_of(tab)
+  tab.reload()
+  expect reading_of(tab) == before and tab.browser_messages().is_empty()
 }
 
 type Damage = unreadable | a_grain_short | nine_tosses
