@@ -11,6 +11,9 @@ type Speaker { context: AudioContext, output: GainNode, noise: AudioBuffer, gale
 
 var speaker: Speaker? = none
 
+// In a browser that has sound, there's a speaker whenever there's something to hear.
+tested claim if game.phase is :flying | :assayed { @speaker is not none }
+
 live setting = storage.slot("sound", true)
 pub live is_on = @setting.value
 
