@@ -19,7 +19,7 @@ pub live is_on = @setting.value
 
 pub fn toggle() { @setting.set(not @is_on) }
 
-// A browser allows sound only after a click or a key press, so this waits for the first toss.
+// A browser allows sound only after a click or a key press, so this waits for a toss or an assay.
 fn wake() {
   if @speaker is not none or not window.supports("AudioContext") { return }
   context = AudioContext()
@@ -86,6 +86,7 @@ fn patter(shower: Shower, since: F64) {
 task hear_the_verdict {
   run while game.phase == :assayed
 
+  wake()
   tune: List<F64> = if game.report?.assay.verdict == :rejected {
     [196.0, 147.0]
   } else {
