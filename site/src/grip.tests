@@ -1,4 +1,4 @@
-import test_tabs { BrowserTab, wait }
+import test_tabs { BrowserTab, css, wait }
 import ./helpers { action, aim, aim_of, open_stage, toss }
 
 with test_tabs
@@ -120,6 +120,19 @@ test "a pointer that's held through another toss doesn't toss again" {
   wait(6s)
   tab.pointer_up()
   expect tab.is_visible("7 tosses left")
+}
+
+test "a drag that's held into a new load doesn't bring the last load's aim with it" {
+  (tab, _) = open_stage()
+  aim(tab, 1040, 500)
+  tab.point_at(action, 600.0, 200.0)
+  tab.pointer_down()
+  tab.press_in("Diggings", "enter")
+  wait(1s)
+  tab.press_in(css(".digging-gulch"), "enter")
+  tab.press("escape")
+  tab.pointer_up()
+  expect aim_of(tab) == "180, 380" and tab.is_visible("8 tosses left")
 }
 
 test "pressing a blanket in the picture chooses it" {
