@@ -1,6 +1,7 @@
 // The list of diggings to choose from.
 import widgets/dialog
 import ../game
+import ../grip
 import ../rules/diggings { Digging }
 import ../rules/stars
 import ./rating { Stars }
@@ -18,6 +19,7 @@ pub view Territory(on.close) {
           <Entry
             digging={digging}
             on.choose={
+              grip.call_off()
               game.start(digging)
               on.close()
             }
