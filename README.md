@@ -51,6 +51,9 @@ the certificate's blanket, purity and verdict.
   dropped for a fresh one at Greenhorn Flat.
 - Only selling a blanket changes the fortune. A damaged fortune is an empty one.
 
+All of this rests on the browser's local storage. That outlasts a closed tab, but if the whole
+browser is killed it can lose its last minute of saves, and an earlier one is then resumed.
+
 ## Where the spec was silent
 
 - Purity is gold's share of the weight, and not of the count. It's shown rounded down, and so are
@@ -99,8 +102,18 @@ The rules are in site/src/rules. These hold for any aim, wind and luck.
 - By day, once the grains are down, the tally behind a card promises just what the assayer would do.
 - Collecting a round's pay keeps the better of it and the old record at the digging that the load
   came from, and changes no other record. A rejected blanket changes none.
-- Nothing but selling a blanket and the sound's switch saves anything.
 - Purity is rounded down. Any pay earns a star, half of the load's gold two, and seven tenths three.
+
+**The saved load**
+- What's written for a half-sorted load, even with a toss in the air, reads back with the same
+  digging, tosses and aim, and with every grain as it was, where it lay or was headed. The chosen
+  blanket is the one that's offered.
+- What's written for any other load, whether untouched, assayed or all lost, reads back as a fresh
+  one at its digging, with the opening aim.
+- No saved text, however damaged, opens with a verdict, with a toss in the air, or with eight tosses
+  for anything but a fresh load. All else that's proved here holds for whatever it opens with.
+- Only starting a load, tossing, selling and the sound's switch save anything. The first two write
+  nothing but the saved load.
 
 **Moonlight Wash**
 - Turning any gold into pyrite where it lies, or pyrite into gold, changes nothing that the cards,
@@ -112,8 +125,8 @@ The rules are in site/src/rules. These hold for any aim, wind and luck.
 
 **Where the proofs stop.** They cover the values that rules/ hands to the page, and not what the page
 draws or says with them. Nor do they cover game.stet passing on the player's blanket and aim,
-taking up the blanket that's offered, or saving just what was collected. They say nothing of a call
-that panics.
+taking up the blanket that's offered, saving just what was collected, or saving the load at each
+move. They say nothing of a call that panics.
 
 ## What's only tested
 
@@ -127,7 +140,11 @@ that panics.
   pyrite, and weighs pyrite as gold.
 - That each digging can be won with three stars, for one run of luck in a steady wind.
 - The page itself: its figures, samples of the canvas's pixels, dragging, touch and keys. The tests
-  run the code for the sounds, but nobody has listened to them.
+  run the code for the sounds, and check that each toss and verdict has a speaker, but nobody has
+  listened to them.
+- The aim after each way that a drag can end, and the verdict in the advice.
+- That the page saves and resumes its load, with several tabs open or with storage full, and when it
+  has the browser ask. That a damaged load is dropped for Greenhorn Flat.
 - That the page saves pay at three of the diggings, saves none for a rejected blanket, and keeps
   what another tab has saved.
 - That the page shows no hint of a passing blanket at Moonlight Wash, and draws its pyrite as gold.
@@ -141,6 +158,9 @@ run of luck.
 ## What's checked as it runs
 
 - A saved record is from $0 to $1,000,000. A save that isn't, or can't be read, is an empty fortune.
+- A half-sorted load that's read has a position for each of its digging's grains, from one to eight
+  tosses made, an aim within the sliders' range, and gravel on some blanket. A position that's been
+  changed by hand isn't noticed.
 
 ## The code
 
@@ -148,6 +168,10 @@ In site/src, game.stet has the state, grip.stet and keys.stet take the input, pi
 canvas, views/ has the markup, and sound.stet makes the sounds. The round in play is a `Dig`
 (rules/dig.stet), and a `Survey` (rules/survey.stet) is what the player is told about it.
 
+rules/bookmark.stet writes and reads the saved load. That has positions and no grains, so a change
+to a digging's load needs a new kind of bookmark, and a test says so.
+
 The page uses Stet's look, dialog, shortcuts, tooltips, icons and data_table. It leaves out toasts,
 since advice has to stay in view, and the shortcuts' own help sheet, which would take twelve rows
-for what fits on one line.
+for what fits on one line. The load isn't kept in a `storage.slot`, since that's the same in every
+tab.
