@@ -34,6 +34,31 @@ Nobody may sell before the eighth toss. A spare one can be spent on waste, and i
 the blanket that's for sale has to be tossed. From the assay until the next load, the advice gives
 the certificate's blanket, purity and verdict.
 
+## A season
+
+The list of diggings offers a season: five days, one at each digging in order, on a purse that starts
+at $500. The days' fees are $100, $400, $900, $1,300 and $1,800.
+
+- Each morning opens at the store, and paying the fee starts the load. A sale adds its pay to the
+  purse, and a rejection or a bust adds nothing. Each ends the day, which can't be dug again.
+- The purse is always $500, plus the pay for each day that's ended, less the fees paid and the tools
+  bought. It's never below zero. A purse below the morning's fee ends the season, broke.
+- Finished or broke, the player gets an account. The best season is the highest final purse after all
+  five days, even if that's $0.
+- A season changes neither the fortune nor the records, and a single load has no tools. Starting
+  either gives up whichever is under way, and the list warns of that.
+
+| Tool | Key | Price | What it does to the chosen blanket | It refuses |
+|-|-|-|-|-|
+| Broom | B | $150 | Sweeps all of it onto the one to its left | Blanket 1 |
+| Screen | S | $900 | Throws its grains that are wider than 4.5 mm into the desert | Over 300 grains |
+
+- A tool can be bought once, on any morning, if that leaves the morning's fee. It lasts the season.
+- It works once a day, whenever a blanket can be chosen, and costs no toss. It moves just the grains
+  that its rule names, and a use that would move none is refused. Screening out the last is a bust.
+- After a use, the advice says how many grains moved, and the chosen blanket is the one that the game
+  would offer. Any refusal costs nothing, and the advice says why.
+
 ## What's saved
 
 - Opening the page resumes the saved load: its digging, every grain where it lay, and the tosses
@@ -49,7 +74,19 @@ the certificate's blanket, purity and verdict.
   save before it is erased, since resuming that would give a toss back.
 - A saved load that can't be read, or that doesn't fit its digging's grains or the eight tosses, is
   dropped for a fresh one at Greenhorn Flat.
-- Only selling a blanket changes the fortune. A damaged fortune is an empty one.
+- Only selling a single load's blanket changes the fortune. A damaged fortune is an empty one.
+
+A season and its load are saved together, in the single load's place, when it starts and at every
+purchase, fee, toss, use of a tool and day's end.
+
+- Coming back resumes just there, or after a day's end at the next morning or the account. It never
+  repeats or undoes a payment, a day or a tool's use. The aim is still that of the day's last toss.
+- The rules for two tabs and for a failed save hold for the season as a whole. So the browser asks
+  before leaving whenever a season that's under way couldn't be saved, even at the store.
+- A saved season that can't be read, or that the rules couldn't have reached in its day, money or
+  tools, is dropped for a fresh single load at Greenhorn Flat.
+- The best season is saved apart, as the fifth day ends. No tab lowers it, and no damaged season
+  touches it or the fortune.
 
 All of this rests on the browser's local storage. That outlasts a closed tab, but if the whole
 browser is killed it can lose its last minute of saves, and an earlier one is then resumed.
@@ -65,7 +102,8 @@ browser is killed it can lose its last minute of saves, and an earlier one is th
 
 Until the assay, nothing at Moonlight Wash says outright which grains are gold and which are pyrite,
 what any blanket or the desert's share is worth, how pure a blanket is, or that it would pass. That
-goes for the picture, the sounds, the cards, the advice and the blanket that's offered next.
+goes for the picture, the sounds, the cards, the advice and the blanket that's offered next, and for
+a season's tools and purse.
 
 The player still gets each grain's size and true flight, the forecast with gold and pyrite as one
 mound, and the whole load's worth. A card gives its count, its glitter's mean width, and the
