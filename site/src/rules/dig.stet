@@ -6,22 +6,26 @@ import ./forecast { Mound }
 import ./grains { Grain }
 import ./round { Assay, Resting, Round, TossCount, grains_at, tosses_per_load }
 import ./shower as showers { Shower }
+import ./tools { Outcome, Tool }
 
 pub type Dig {
   pub readonly digging: Digging,
   // This tells gold from pyrite, so the page can only see it through the functions in this folder.
   internal readonly round: Round,
   pub readonly shower: Shower? = none,
+  // The tools that have been used on this load.
+  pub readonly spent: List<Tool> = [],
 }
   // The round in play has the load and the posted purity of the digging that's named.
   claim @round.load == @digging.load() and @round.posted == @digging.posted
   // Nothing is assayed while it's in the air.
   claim @shower is none or @round.assay is none
   claim every method { @digging == old @digging }
+  claim every method except [use_tool] { @spent == old @spent }
 
 pub fn Dig.new(digging: Digging) -> Dig {
   claim result.digging == digging and result.round == Round(digging.load(), digging.posted)
-  claim result.shower is none
+  claim result.shower is none and result.spent.is_empty()
 
   Dig { digging, round: Round(digging.load(), digging.posted) }
 }
@@ -108,6 +112,34 @@ pub fn Dig.aloft(self) -> List<Bool> {
   }
 
   @shower?.aloft(@round.load.size) else List.filled(@round.load.size, false)
+}
+
+// Only a season knows who owns a tool, so the page can't call this.
+internal fn Dig.use_tool(edit self, tool: Tool, blanket: Blanket) -> Outcome {
+  // A tool works once on a load, and only while the grains are down.
+  claim if old @shower is none and not (old @spent).has(tool) {
+    (result, @round) == worked(old @round, tool, blanket)
+  } else {
+    result is :refused(_)
+  }
+
+  claim if result is :moved(_) {
+    @spent == old @spent + [tool] and @shower is none
+  } else {
+    identical(self, old self)
+  }
+
+  if @shower is not none { return :refused(:in_the_air) }
+  if @spent.has(tool) { return :refused(:spent) }
+  outcome = @round.use_tool(tool, blanket)
+  if outcome is :moved(_) { @spent.push(tool) }
+  outcome
+}
+
+// This is to Round.use_tool as `tossed` is to Round.toss.
+internal fn worked(take round: Round, tool: Tool, blanket: Blanket) -> (Outcome, Round) {
+  outcome = round.use_tool(tool, blanket)
+  (outcome, round)
 }
 
 pub fn Dig.send_to_assayer(edit self, blanket: Blanket) -> Bool {

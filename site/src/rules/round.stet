@@ -3,6 +3,7 @@ import ./assay { PostedPurity, Verdict }
 import ./field { Blanket, Place, place_at }
 import ./flight { Aim, Luck, WindSpeed, landing }
 import ./grains { Grain }
+import ./tools { Outcome, Tool }
 
 pub const tosses_per_load = 8
 
@@ -94,6 +95,8 @@ pub fn Round.has_grains_on(self, blanket: Blanket) -> Bool {
 
 pub fn Round.is_all_lost(self) -> Bool { @ground.all(resting => place_at(resting.x) == :desert) }
 
+pub fn Round.is_over(self) -> Bool { @assay is not none or @is_all_lost() }
+
 // Throws all that's on a blanket, with a Luck for each grain of the load. Returns false if it
 // can't.
 pub fn Round.toss(edit self, blanket: Blanket, aim: Aim, wind: WindSpeed, lucks: [Luck]) -> Bool {
@@ -118,6 +121,48 @@ pub fn Round.toss(edit self, blanket: Blanket, aim: Aim, wind: WindSpeed, lucks:
 
   @tosses_made += 1
   true
+}
+
+// Whether a tool's rule names a grain.
+spec fn is_named(tool: Tool, blanket: Blanket, resting: Resting) -> Bool {
+  match tool {
+    :broom => place_at(resting.x) == :blanket(blanket)
+    :screen => place_at(resting.x) == :blanket(blanket) and resting.grain.size > 45
+  }
+}
+
+pub fn Round.use_tool(edit self, tool: Tool, blanket: Blanket) -> Outcome {
+  spec named = (old @ground).count(resting => is_named(tool, blanket, resting))
+  spec is_within_reach = match tool {
+    :broom => blanket > 1
+    :screen => grains_at(old @ground, :blanket(blanket)).size <= 300
+  }
+
+  claim (result is :moved(_)) == (old @assay is none and is_within_reach and named > 0)
+  claim if result is :moved(count) { count == named } else { identical(self, old self) }
+  claim identical(self, Round { ..old self, ground: @ground })
+
+  // The grains that its rule names go one blanket to the left, or to a part of the desert that's in
+  // the picture. No other grain stirs.
+  claim every i, before in old @ground {
+    x = @ground[i].x
+    if result is :refused(_) or not is_named(tool, blanket, before) {
+      x == before.x
+    } else if tool == :broom {
+      place_at(x) is :blanket(left) and left == blanket - 1
+    } else {
+      place_at(x) == :desert and 0 < x < field.camp_width
+    }
+  }
+
+  if @is_over() { return :refused(:day_is_over) }
+  outcome = tool.outcome_on(@ground, blanket)
+  if outcome is :refused(_) { return outcome }
+  for edit resting in @ground {
+    if tool.moves(resting, blanket) { resting.x = tool.destination(resting.x, blanket) }
+  }
+
+  outcome
 }
 
 // Returns false if there are tosses still to make, or if a blanket has gone already.

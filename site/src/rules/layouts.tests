@@ -1,0 +1,35 @@
+// Loads that are laid out by hand, as a position for each grain.
+import ./diggings { Digging }
+import ./field { Blanket }
+import ./grains { Grain, Mineral }
+
+const desert = 2000
+
+pub fn middle_of(blanket: Blanket) -> Int { field.left_edge(blanket) + 75 }
+
+pub fn several(count: Size, mineral: Mineral, size: grains.GrainSize) -> List<Grain> {
+  List.filled(count, Grain { mineral, size })
+}
+
+// Puts the first pile on blanket 1, the next on blanket 2, and the rest of the load in the desert.
+pub fn lay_out(digging: Digging, piles: [List<Grain>]) -> List<Int> {
+  var unplaced: List<Grain?> = digging.load().map(grain => some(grain))
+  var positions = List.filled(unplaced.size, desert)
+  for i, pile in piles {
+    for grain in pile {
+      at = unplaced.find(some(grain)) else panic("the load has too few of that grain")
+      unplaced[at] = none
+      positions[at] = middle_of(i + 1)
+    }
+  }
+
+  positions
+}
+
+// The load's grains of 4.5 millimeters or less.
+pub fn fines(digging: Digging) -> List<Grain> { digging.load().filter(grain => grain.size <= 45) }
+
+// Fool's Gulch has these. They're 48% pure, and 76% without the three widest.
+pub fn lumpy_gold() -> List<Grain> {
+  several(10, :gold, 20) + several(1, :pyrite, 45) + several(2, :pyrite, 46) + several(1, :dust, 46)
+}
