@@ -33,3 +33,20 @@ pub fn fines(digging: Digging) -> List<Grain> { digging.load().filter(grain => g
 pub fn lumpy_gold() -> List<Grain> {
   several(10, :gold, 20) + several(1, :pyrite, 45) + several(2, :pyrite, 46) + several(1, :dust, 46)
 }
+
+// Some of a load's gold that's worth just this many dollars, at 10 milligrams to the dollar.
+pub fn gold_worth(digging: Digging, dollars: Int) -> List<Grain> {
+  gold = digging.load().filter(grain => grain.mineral == :gold)
+  for start in 0..gold.size {
+    var pile = List<Grain>(), weight = 0
+    for grain in gold[start..] + gold[..start] {
+      if (weight + grain.weight()) / 10_000 > dollars { continue }
+      pile.push(grain)
+      weight += grain.weight()
+    }
+
+    if weight / 10_000 == dollars { return pile }
+  }
+
+  panic("no pile was found with that worth")
+}

@@ -44,6 +44,14 @@ pub fn Season.standing(self) -> Standing { standing_after(@entries) }
 pub fn Season.is_over(self) -> Bool { @standing() is :broke(_) | :finished }
 pub fn Season.owns(self, tool: Tool) -> Bool { has_bought(@entries, tool) }
 
+// The day that's under way or comes next, or else the last.
+pub fn Season.day(self) -> Day {
+  match @standing() {
+    :morning(day) | :at_work(day) | :broke(day) => day
+    :finished => day_count
+  }
+}
+
 fn purse_after(entries: [Entry]) -> Int { starting_purse + entries.sum(entry => entry.amount()) }
 
 fn has_bought(entries: [Entry], tool: Tool) -> Bool {
