@@ -2,13 +2,13 @@
 import random
 import storage
 import ./rules/bookmark
-import ./rules/dig as digs { Dig }
 import ./rules/diggings { Digging }
 import ./rules/field { Blanket }
 import ./rules/flight { Aim, Luck, opening_aim }
 import ./rules/fortune as fortunes { Fortune }
 import ./rules/round { tosses_per_load }
 import ./rules/survey as surveys { Survey }
+import ./rules/trip as trips { Trip }
 import ./rules/wind
 
 const load_key = "load"
@@ -16,7 +16,7 @@ const load_key = "load"
 // The saved load is read just once, so that each tab goes on with its own.
 var opening = bookmark.resume(Storage.get(:local, load_key))
 
-var dig = @opening.dig
+var trip = @opening.trip
 pub var chosen: Blanket = @opening.chosen
 pub var aim = @opening.aim
 var has_save_failed = false
@@ -27,6 +27,7 @@ pub var time = F64(Random.below(10_000))
 live saved_fortune = storage.slot("fortune", Fortune())
 pub live fortune = @saved_fortune.value
 
+live dig = @trip.dig
 pub live digging = @dig.digging
 pub live load_size = @digging.load_size()
 pub live ground = @dig.ground_as_seen()
@@ -46,7 +47,7 @@ pub live has_work_to_lose = @has_begun and @phase is not :assayed | :bust
 pub live has_unsaved_work = @has_work_to_lose and @has_save_failed
 
 pub fn start(place: Digging) {
-  @dig = Dig(place)
+  @trip = Trip.single(place)
   @chosen = 1
   @aim = opening_aim
   save_load()
@@ -68,11 +69,11 @@ pub fn toss() {
   if @phase != :aiming { return }
   var rng = random.new(Random.below(1_000_000_000))
   lucks = List.filled_by(@load_size, _ => Luck.draw(edit rng))
-  if @dig.toss(@chosen, @aim, @time, lucks) { save_load() }
+  if @trip.toss(@chosen, @aim, @time, lucks) { save_load() }
 }
 
 fn sell() {
-  if not @dig.send_to_assayer(@chosen) { return }
+  if not @trip.sell(@chosen) { return }
   save_load()
   assayed = @dig
   @saved_fortune.change(it => it.collect(assayed))
@@ -82,7 +83,7 @@ fn save_load() {
   // This is no way to reach the fortune.
   claim before Storage.set(_, key, _) { key == "load" }
 
-  @has_save_failed = not Storage.set(:local, load_key, bookmark.write(@dig, @aim))
+  @has_save_failed = not Storage.set(:local, load_key, bookmark.write(@trip, @aim))
 
   // Resuming the save before this one would give back a toss, or a blanket that's been sold.
   if @has_save_failed { _ = Storage.set(:local, load_key, none) }
@@ -112,6 +113,6 @@ task keep_time {
 fn advance(seconds: F64) {
   @time += seconds
   if @phase != :flying { return }
-  @dig.let_fall(seconds)
+  @trip.let_fall(seconds)
   if @phase != :flying { @chosen = @survey.suggestion else @chosen }
 }

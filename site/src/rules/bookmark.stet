@@ -1,13 +1,16 @@
-// What's kept of a load between visits, and how play resumes from it.
+// What's kept of a load or a season between visits, and how play resumes from it.
 import json { Json }
 import ./dig as digs { Dig }
 import ./diggings { Digging }
 import ./field { Blanket, place_at }
 import ./flight { Aim, opening_aim }
 import ./round { tosses_per_load }
+import ./season as seasons { Entry, Season }
 import ./survey { Survey }
+import ./tools { Tool }
+import ./trip as trips { Trip }
 
-type Bookmark = fresh(Digging) | half_sorted(Progress)
+type Bookmark = fresh(Digging) | half_sorted(Progress) | season(List<Entry>) | workday(Workday)
 Bookmark is Json { is_saved = true }
 
 // The positions are in the order of the digging's load. The grains themselves aren't saved, so a
@@ -19,52 +22,63 @@ data Progress {
   positions: List<Int>,
 }
 
+// A season whose day has a half-sorted load, and the tools that have been used on that.
+data Workday { entries: List<Entry>, load: Progress, spent: List<Tool> }
+
 // What the player finds on opening the page.
-pub data Opening { dig: Dig, aim: Aim = opening_aim, chosen: Blanket = 1 }
+pub data Opening { trip: Trip, aim: Aim = opening_aim, chosen: Blanket = 1 }
 
 // A round already has each grain where it will land, so a toss that's in the air is saved as over.
-pub fn write(dig: Dig, aim: Aim) -> Text { json.encode(Bookmark(dig, aim)) }
+pub fn write(trip: Trip, aim: Aim) -> Text { json.encode(Bookmark(trip, aim)) }
 
-fn Bookmark.new(dig: Dig, aim: Aim) -> Bookmark {
-  is_over = dig.round.assay is not none or dig.round.is_all_lost()
-  if is_over or dig.round.tosses_made == 0 { return :fresh(dig.digging) }
+fn Bookmark.new(trip: Trip, aim: Aim) -> Bookmark {
+  match (trip.season, progress_of(trip.dig, aim)) {
+    (none, none) => :fresh(trip.dig.digging)
+    (none, some(load)) => :half_sorted(load)
+    (some(it), none) => :season(it.entries)
+    (some(it), some(load)) => :workday(Workday { entries: it.entries, load, spent: trip.dig.spent })
+  }
+}
+
+fn progress_of(dig: Dig, aim: Aim) -> Progress? {
+  if dig.round.is_over() or dig.round.tosses_made == 0 { return none }
   positions = dig.round.ground.map(resting => resting.x)
-  :half_sorted(Progress {
-    digging: dig.digging,
-    tosses_made: dig.round.tosses_made,
-    aim,
-    positions,
-  })
+  Progress { digging: dig.digging, tosses_made: dig.round.tosses_made, aim, positions }
 }
 
 pub fn resume(saved: Str?) -> Opening {
   // No text, however damaged, brings a verdict to be paid for or a toss that's in the air.
-  claim result.dig.round.assay is none and result.dig.shower is none
+  claim result.trip.dig.round.assay is none and result.trip.dig.shower is none
 
   // Nor does any give all eight tosses for gravel that's been sorted already.
-  claim if result.dig.round.tosses_made == 0 { is_fresh(result, result.dig.digging) }
+  claim if result.trip.dig.round.tosses_made == 0 { is_fresh(result, result.trip.dig.digging) }
 
   // After a toss, the chosen blanket is the one that the game would offer.
-  claim if result.dig.round.tosses_made > 0 { Survey(result.dig).suggestion == result.chosen }
+  claim if result.trip.dig.round.tosses_made > 0 {
+    Survey(result.trip.dig).suggestion == result.chosen
+  }
 
-  read(saved) else Opening { dig: Dig(:flat) }
+  read(saved) else Opening { trip: Trip.single(:flat) }
 }
 
 fn read(saved: Str?) -> Opening? {
   match try json.try_decode<Bookmark>(try saved) {
-    :fresh(digging) => Opening { dig: Dig(digging) }
-    :half_sorted(progress) => {
-      dig = try Dig.resumed(progress.digging, progress.positions, progress.tosses_made)
-
-      // A bust is saved as a fresh load, so one with no blanket to offer is damaged.
-      Opening { dig, aim: progress.aim, chosen: try Survey(dig).suggestion }
-    }
+    :fresh(digging) => Opening { trip: Trip.single(digging) }
+    :half_sorted(load) => pick_up(load, none, [])
+    :season(entries) => Opening { trip: Trip.with_a_fresh_load(try Season.resumed(entries)) }
+    :workday(day) => pick_up(day.load, try Season.resumed(day.entries), day.spent)
   }
 }
 
+fn pick_up(load: Progress, season: Season?, spent: [Tool]) -> Opening? {
+  dig = try Dig.resumed(load.digging, load.positions, load.tosses_made, spent)
+  Opening { trip: try Trip.resumed(dig, season), aim: load.aim, chosen: try Survey(dig).suggestion }
+}
+
 spec fn is_fresh(opening: Opening, digging: Digging) -> Bool {
-  opening.dig.digging == digging
-    and opening.dig.round == Dig(digging).round
+  opening.trip.dig.digging == digging
+    and opening.trip.dig.round == Dig(digging).round
+    and opening.trip.dig.spent.is_empty()
     and opening.aim == Aim { stand: 180, height: 380 }
     and opening.chosen == 1
 }
@@ -75,18 +89,19 @@ spec fn is_half_sorted(dig: Dig) -> Bool {
     and any resting in dig.round.ground { place_at(resting.x) is :blanket(_) }
 }
 
-pub proof fn a_half_sorted_load_comes_back_as_it_was_left(left: Dig, aim: Aim) {
-  require is_half_sorted(left)
+pub proof fn a_half_sorted_load_comes_back_as_it_was_left(left: Trip, aim: Aim) {
+  require is_half_sorted(left.dig)
 
   spec found = resume(write(left, aim))
-  claim found.dig.digging == left.digging and found.aim == aim
+  claim found.trip.dig.digging == left.dig.digging and found.aim == aim
 
-  // No toss is given back, and no grain is moved, added, lost or changed.
-  claim found.dig.round.tosses_made == left.round.tosses_made
-  claim found.dig.round.ground == left.round.ground
+  // No toss or use of a tool is given back, and no grain is moved, added, lost or changed.
+  claim found.trip.dig.round.tosses_made == left.dig.round.tosses_made
+  claim found.trip.dig.spent == left.dig.spent
+  claim found.trip.dig.round.ground == left.dig.round.ground
 }
 
-pub proof fn any_other_load_comes_back_fresh_at_its_digging(left: Dig, aim: Aim) {
-  require not is_half_sorted(left)
-  claim is_fresh(resume(write(left, aim)), left.digging)
+pub proof fn any_other_load_comes_back_fresh_at_its_digging(left: Trip, aim: Aim) {
+  require not is_half_sorted(left.dig) and left.season is none
+  claim is_fresh(resume(write(left, aim)), left.dig.digging)
 }

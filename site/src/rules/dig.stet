@@ -20,6 +20,7 @@ pub type Dig {
   claim @round.load == @digging.load() and @round.posted == @digging.posted
   // Nothing is assayed while it's in the air.
   claim @shower is none or @round.assay is none
+  claim not has_repeats(@spent)
   claim every method { @digging == old @digging }
   claim every method except [use_tool] { @spent == old @spent }
 
@@ -30,9 +31,21 @@ pub fn Dig.new(digging: Digging) -> Dig {
   Dig { digging, round: Round(digging.load(), digging.posted) }
 }
 
-internal fn Dig.resumed(digging: Digging, positions: [Int], tosses_made: TossCount) -> Dig? {
-  Dig { digging, round: try Round.resumed(digging.load(), digging.posted, positions, tosses_made) }
+internal fn Dig.resumed(
+  digging: Digging,
+  positions: [Int],
+  tosses_made: TossCount,
+  spent: [Tool] = [],
+) -> Dig? {
+  if has_repeats(spent) { return none }
+  Dig {
+    digging,
+    round: try Round.resumed(digging.load(), digging.posted, positions, tosses_made),
+    spent,
+  }
 }
+
+fn has_repeats(spent: [Tool]) -> Bool { Tool.all.any(tool => spent.count(it => it == tool) > 1) }
 
 pub fn Dig.tosses_left(self) -> Int { tosses_per_load - @round.tosses_made }
 

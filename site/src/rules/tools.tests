@@ -1,6 +1,5 @@
 import ./assay
 import ./dig { Dig }
-import ./diggings { Digging }
 import ./flight { Luck, opening_aim }
 import ./grains { Grain }
 import ./layouts { fines, lay_out, lumpy_gold, several }
