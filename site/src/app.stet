@@ -11,11 +11,20 @@ import ./views/coach { Coach }
 import ./views/controls { Controls }
 import ./views/help { Help, Legend }
 import ./views/masthead { Masthead }
-import ./views/stage { Stage }
+import ./views/stage { Board, Stage }
+import ./views/store { Store }
 import ./views/territory { Territory }
 
-// Only a new load, a toss, an assay and the sound's switch save anything. Opening the page doesn't.
-claim never uses Storage.set except [game.start, game.toss, game.sell, sound.toggle]
+// Only these moves and the sound's switch save anything. Opening the page doesn't.
+claim never uses Storage.set except [
+  game.start,
+  game.start_season,
+  game.buy,
+  game.pay_fee,
+  game.toss,
+  game.sell,
+  sound.toggle,
+]
 
 // Nothing but an assay and the sound's switch can save more than the load.
 claim never uses Storage.set except [game.save_load, game.sell, sound.toggle]
@@ -25,13 +34,13 @@ var shows_help = false
 
 live sound_label = if sound.is_on { "Turn sound off" } else { "Turn sound on" }
 
-// The focus goes to the big button, so that Space tosses and doesn't open the dialog again.
+// The focus goes back to the game, so that Space tosses and doesn't open the dialog again.
 action close_dialogs() {
   restart if running
 
   (@shows_territory, @shows_help) = (false, false)
   await next_draw()
-  Window.focus("go")
+  if game.scene == :camp { Window.focus("go") } else { Window.focus("board") }
 }
 
 task warn_before_leaving {
@@ -61,10 +70,16 @@ view Page() {
       </button>
     </Masthead>
     <Coach/>
-    <Stage/>
-    <Cards/>
-    <Controls/>
-    <footer><Ledger/><Legend/></footer>
+    match game.scene {
+      :camp => {
+        <Stage/>
+        <Cards/>
+        <Controls/>
+        <footer><Ledger/><Legend/></footer>
+      }
+      :store => <Board label="The morning"><Store/></Board>
+      :account => {}
+    }
     if game.report is some(report) {
       <Certificate report={report.assay} sample={report.sample}/>
     }

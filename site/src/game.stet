@@ -8,12 +8,14 @@ import ./rules/flight { Aim, Luck, opening_aim }
 import ./rules/fortune as fortunes { Fortune }
 import ./rules/round { tosses_per_load }
 import ./rules/survey as surveys { Survey }
+import ./rules/tools { Tool }
 import ./rules/trip as trips { Trip }
 import ./rules/wind
 
 const load_key = "load"
 
-// The saved load is read just once, so that each tab goes on with its own.
+// The saved load, with its season if it has one, is read just once, so that each tab goes on with
+// its own.
 var opening = bookmark.resume(Storage.get(:local, load_key))
 
 var trip = @opening.trip
@@ -21,11 +23,21 @@ pub var chosen: Blanket = @opening.chosen
 pub var aim = @opening.aim
 var has_save_failed = false
 
+// What came of the player's last request, for the advice to tell.
+pub type Notice = bought(Tool) | not_sold(Tool)
+
+pub var notice: Notice? = none
+
 // The wind's clock, in seconds. It starts anywhere, so that no two visits get the same gusts.
 pub var time = F64(Random.below(10_000))
 
 live saved_fortune = storage.slot("fortune", Fortune())
 pub live fortune = @saved_fortune.value
+
+pub live season = @trip.season
+pub live scene = @trip.scene()
+pub live day = @trip.day()
+pub live owned_tools = Tool.all.filter(tool => @trip.owns(tool))
 
 live dig = @trip.dig
 pub live digging = @dig.digging
@@ -44,12 +56,42 @@ pub live mounds = @dig.mounds(@chosen, @aim, @wind_speed)
 pub live phase = @dig.phase()
 pub live can_choose = @phase is :aiming | :choosing
 pub live has_work_to_lose = @has_begun and @phase is not :assayed | :bust
-pub live has_unsaved_work = @has_work_to_lose and @has_save_failed
+pub live has_season_to_lose = @season?.is_over() == false
+pub live has_unsaved_work = (@has_work_to_lose or @has_season_to_lose) and @has_save_failed
 
 pub fn start(place: Digging) {
   @trip = Trip.single(place)
+  face_a_new_load()
+  save_load()
+}
+
+pub fn start_season() {
+  @trip = Trip.new_season()
+  face_a_new_load()
+  save_load()
+}
+
+// The day's end has been saved already, as what this leads to.
+fn move_on() {
+  @trip.move_on()
+  face_a_new_load()
+}
+
+fn face_a_new_load() {
   @chosen = 1
   @aim = opening_aim
+  @notice = none
+}
+
+pub fn buy(tool: Tool) {
+  is_sold = @trip.buy(tool)
+  @notice = if is_sold { :bought(tool) } else { :not_sold(tool) }
+  if is_sold { save_load() }
+}
+
+pub fn pay_fee() {
+  if not @trip.pay_fee() { return }
+  @notice = none
   save_load()
 }
 
@@ -75,8 +117,8 @@ pub fn toss() {
 fn sell() {
   if not @trip.sell(@chosen) { return }
   save_load()
-  assayed = @dig
-  @saved_fortune.change(it => it.collect(assayed))
+  assayed = @trip
+  if assayed.season is none { @saved_fortune.change(it => it.collect(assayed)) }
 }
 
 fn save_load() {
@@ -85,7 +127,7 @@ fn save_load() {
 
   @has_save_failed = not Storage.set(:local, load_key, bookmark.write(@trip, @aim))
 
-  // Resuming the save before this one would give back a toss, or a blanket that's been sold.
+  // Resuming the save before this one would give back a toss, a payment or a blanket that's sold.
   if @has_save_failed { _ = Storage.set(:local, load_key, none) }
 }
 
@@ -95,7 +137,7 @@ pub fn proceed() {
     :aiming => toss()
     :flying => return
     :choosing => sell()
-    :assayed | :bust => start(@digging)
+    :assayed | :bust => if @season is none { start(@digging) } else { move_on() }
   }
 }
 

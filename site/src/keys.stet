@@ -23,6 +23,8 @@ const commands: List<Command<Move>> = [
 var listener = shortcuts.Listener()
 
 pub fn press(event: KeyEvent) {
+  // Away from the camp, a key is left to whichever button has the focus.
+  if game.scene != :camp { return }
   move = @listener.press(event, commands) else return
   match move {
     :nudge(along, up) => game.take_aim(game.aim.stand + along, game.aim.height + up)

@@ -3,6 +3,7 @@ import json { Json }
 import ./dig { Dig }
 import ./diggings { Digging }
 import ./round { gold_on, weight_on }
+import ./trip { Trip }
 
 // No load is worth nearly this much, so a larger figure means that the save is damaged.
 type Pay = Int where 0 <= it <= 1_000_000
@@ -15,7 +16,11 @@ pub fn Fortune.best_at(self, digging: Digging) -> Int { @best_pay.get(digging) e
 pub fn Fortune.total(self) -> Int { Digging.all.sum(digging => @best_at(digging)) }
 
 // This is the only way into a fortune, so a caller can choose neither the sum nor where it goes.
-pub fn Fortune.collect(edit self, dig: Dig) {
+pub fn Fortune.collect(edit self, trip: Trip) {
+  // A season's pay never reaches the fortune.
+  proved require trip.season is none
+
+  spec dig = trip.dig
   spec pay = if dig.round.assay?.verdict is some(:paid(dollars)) { dollars } else { 0 }
   claim @best_at(dig.digging) == max(old @best_at(dig.digging), pay)
   claim every other: Digging {
@@ -30,7 +35,7 @@ pub fn Fortune.collect(edit self, dig: Dig) {
     if @best_at(place) != (old self).best_at(place) { has_earned(dig, place, @best_at(place)) }
   }
 
-  if dig.round.assay is some(report) { @record(dig.digging, report.verdict.dollars()) }
+  if trip.dig.round.assay is some(report) { @record(trip.dig.digging, report.verdict.dollars()) }
 }
 
 spec fn has_earned(dig: Dig, place: Digging, dollars: Int) -> Bool {

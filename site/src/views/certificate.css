@@ -32,7 +32,7 @@ p { margin: 0.7rem 0 0 }
 }
 
 .rejected { color: #a8271c }
-.rating, .remark { animation: appear 0.4s 1.2s backwards }
+.rating, .remark, .takings { animation: appear 0.4s 1.2s backwards }
 
 footer { display: flex; flex-wrap: wrap; justify-content: center; gap: 0.6rem; margin-top: 1.3rem }
 button { border: 1px solid #8a6a44; background: none; color: inherit }

@@ -8,6 +8,7 @@ import ../rules/grains { Grain, Mineral, count_of, weight_of }
 import ../rules/round { Assay }
 import ../rules/stars
 import ./blankets { Makeup }
+import ./controls { way_on }
 import ./rating { Stars }
 
 pub data Finding { mineral: Text, grains: Int, weight: Text }
@@ -41,12 +42,19 @@ pub view Certificate(report: Assay, sample: List<Grain>) {
           <p class="remark">"“I buy gold, friend, not gravel.”"</p>
         }
       }
-      <footer>
-        <button on.click={game.start(game.digging)}>"Dig here again"</button>
-        if report.verdict != :rejected and game.digging.next() is some(next) {
-          <button class="onward" on.click={game.start(next)}>"On to {next.title}"</button>
-        }
-      </footer>
+      if game.season is some(season) {
+        <p class="takings">
+          "Day {game.day} ends with ${season.purse().with_commas()} in your purse."
+        </p>
+        <footer><button class="onward" on.click={game.proceed()}>{way_on()}</button></footer>
+      } else {
+        <footer>
+          <button on.click={game.start(game.digging)}>"Dig here again"</button>
+          if report.verdict != :rejected and game.digging.next() is some(next) {
+            <button class="onward" on.click={game.start(next)}>"On to {next.title}"</button>
+          }
+        </footer>
+      }
     </div>
   </dialog.Dialog>
 }

@@ -4,12 +4,33 @@ import ../grip
 import ../rules/assay
 import ../rules/dig { Report }
 import ../rules/diggings
+import ../rules/season { fee_on }
 
 pub view Coach() {
   <p class="coach" role="status">{advice()}</p>
 }
 
 fn advice() -> Text {
+  if game.notice is some(notice) { return news_of(notice) }
+  match game.scene {
+    :store => diggings.story(game.digging)
+    :camp => camp_advice()
+    :account => "The season is over."
+  }
+}
+
+fn news_of(notice: game.Notice) -> Text {
+  match notice {
+    :bought(tool) => "The {tool.name} is yours for the season."
+    :not_sold(tool) if game.owned_tools.has(tool) => "You already own the {tool.name}."
+    :not_sold(tool) => {
+      fee = fee_on(game.day).with_commas()
+      "The {tool.name} costs ${tool.price}, and today’s fee is ${fee}. Your purse won’t cover both."
+    }
+  }
+}
+
+fn camp_advice() -> Text {
   match game.phase {
     :aiming if grip.is_armed => "Let go to toss, or slide down to the blankets to call it off."
     :aiming if not game.has_begun => opening_advice()

@@ -44,10 +44,16 @@ pub view Controls() {
         :aiming => "Toss blanket {game.chosen}"
         :flying => "In the air…"
         :choosing => "Assay blanket {game.chosen}"
-        :assayed | :bust => "Dig a new load"
+        :assayed | :bust => "{way_on()}"
       }
     </button>
   </section>
+}
+
+// What follows a load that's over.
+pub fn way_on() -> Text {
+  season = game.season else return "Dig a new load"
+  if season.is_over() { "See the account" } else { "On to day {season.day()}" }
 }
 
 // The page's own shortcuts would otherwise take the arrows from a slider.

@@ -6,13 +6,17 @@ h1 small { color: var(--paper); font-size: 0.6em; font-style: italic; font-weigh
 dl { display: flex; justify-content: space-between; gap: 3vw; margin: 0 }
 dt { color: var(--faded); font-size: 0.72rem }
 dd { margin: 0; font: 700 1rem var(--font-heading) }
-.fortune { color: var(--gold) }
+.fortune, .purse { color: var(--gold) }
 .tools { display: flex; justify-content: end }
 
 @media (max-width: 900px) {
   header { grid-template-columns: 1fr auto; padding: 0.2rem 10px 0.4rem }
   h1 { font-size: 1.15rem }
   dl { grid-column: 1 / -1; order: 1 }
+}
+
+@media (max-width: 400px) {
+  .in-season dd { font-size: 0.85rem }
 }
 
 @media (max-height: 520px) and (orientation: landscape) {

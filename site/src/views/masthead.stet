@@ -1,15 +1,21 @@
 // The bar along the top: where you are, what's asked and what you've earned.
 import ../game
+import ../rules/season as seasons { day_count }
 
 pub view Masthead(children: view()) {
   <header>
     <h1>"Gold " <small>"on the"</small> " Wind"</h1>
-    <dl>
+    <dl class.in-season={game.season is not none}>
       <div><dt>"Digging"</dt><dd>{game.digging.title}</dd></div>
       <div><dt>"Posted purity"</dt><dd>"{game.digging.posted}%"</dd></div>
-      <div>
-        <dt>"Your fortune"</dt><dd class="fortune">"${game.fortune.total().with_commas()}"</dd>
-      </div>
+      if game.season is some(season) {
+        <div><dt>"Day"</dt><dd class="day">"{game.day} of {day_count}"</dd></div>
+        <div><dt>"Purse"</dt><dd class="purse">"${season.purse().with_commas()}"</dd></div>
+      } else {
+        <div>
+          <dt>"Your fortune"</dt><dd class="fortune">"${game.fortune.total().with_commas()}"</dd>
+        </div>
+      }
     </dl>
     <div class="tools" on.keydown={if event.key == " " { event.stop_propagation() }}>
       children()

@@ -7,11 +7,7 @@ import ./gauge { WindGauge }
 
 pub view Stage() {
   <div class="stage">
-    <canvas
-      id="backdrop"
-      aria-hidden="true"
-      on.mount={await scene.paint_backdrop(element)}
-    ></canvas>
+    <Backdrop/>
     <canvas
       id="action"
       role="img"
@@ -27,4 +23,17 @@ pub view Stage() {
     ></canvas>
     <WindGauge/>
   </div>
+}
+
+// This takes the camp's place between a season's days. A dialog would shut off the top bar.
+pub view Board(label: Str, children: view()) {
+  <div class="between-days">
+    <Backdrop/>
+    // The focus starts here, so that a key which is still held doesn't spend any money.
+    <section id="board" aria-label={label} tabindex="-1" autofocus>children()</section>
+  </div>
+}
+
+view Backdrop() {
+  <canvas id="backdrop" aria-hidden="true" on.mount={await scene.paint_backdrop(element)}></canvas>
 }

@@ -3,6 +3,7 @@ import widgets/dialog
 import ../game
 import ../grip
 import ../rules/diggings { Digging }
+import ../rules/season { starting_purse }
 import ../rules/stars
 import ./rating { Stars }
 
@@ -10,9 +11,24 @@ pub view Territory(on.close) {
   <dialog.Dialog class="territory" aria-label="The diggings" on.close={on.close()}>
     // The focus starts here, so that a second press of the key doesn't give up the load.
     <h2 tabindex="-1" autofocus>"Where will you dig?"</h2>
-    if game.has_work_to_lose {
-      <p class="warning">"Starting a new load gives up the one that you’re sorting."</p>
+    if game.has_season_to_lose {
+      <p class="warning">"Starting a load or a season gives up the season that’s under way."</p>
+    } else if game.has_work_to_lose {
+      <p class="warning">"Starting a load or a season gives up the load that you’re sorting."</p>
     }
+    <div class="season">
+      <p>"Five days, one at each digging, on a purse of ${starting_purse}."</p>
+      <button
+        class="primary"
+        on.click={
+          grip.call_off()
+          game.start_season()
+          on.close()
+        }
+      >
+        "Start a season"
+      </button>
+    </div>
     <ul>
       for digging in Digging.all {
         <li>
@@ -28,7 +44,7 @@ pub view Territory(on.close) {
       }
     </ul>
     <footer>
-      <p>"Your fortune is your best pay from each."</p>
+      <p>"Your fortune is your best pay for a single load from each."</p>
       <button on.click={on.close()}>"Stay here"</button>
     </footer>
   </dialog.Dialog>
@@ -40,7 +56,7 @@ view Entry(digging: Digging, on.choose) {
 
   <button
     class="plain digging digging-{digging.name}"
-    aria-current={digging == game.digging}
+    aria-current={digging == game.digging and game.season is none}
     on.click={on.choose()}
   >
     <strong>{digging.title}</strong>

@@ -69,7 +69,7 @@ test "moving on in the middle of a toss warns, and then starts clean" {
   tab = open_game()
   tab.click("Toss blanket 1")
   tab.click("Diggings")
-  expect tab.is_visible("Starting a new load gives up the one that you’re sorting.")
+  expect tab.is_visible("Starting a load or a season gives up the load that you’re sorting.")
   tab.click(css(".digging-gulch"))
   expect tab.texts(css(".ledger")) == ["600 on blankets + 0 lost = 600 grains"]
   expect tab.is_visible("8 tosses left") and tab.is_visible("Toss blanket 1")

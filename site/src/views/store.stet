@@ -1,0 +1,51 @@
+// Each morning of a season: the day's terms, the fees ahead, and the tools that are for sale.
+import ../game
+import ../rules/season { day_count, fee_on }
+import ../rules/tools { Tool }
+
+pub table description(tool: Tool) -> Str {
+  :broom  => "Sweeps all of a blanket onto the one to its left. It can’t sweep blanket 1."
+  :screen => "Throws every grain wider than 4.5 mm into the desert, from a blanket of 300 grains at most."
+}
+
+pub view Store() {
+  <div class="store">
+    <hgroup>
+      <h2>"The store"</h2>
+      <p class="today">
+        "Day {game.day}: {game.digging.title}, {game.digging.posted}% purity posted"
+      </p>
+    </hgroup>
+    <ul>
+      for tool in Tool.all { <Ware tool={tool}/> }
+    </ul>
+    <div>
+      <h3>"Fees ahead"</h3>
+      <dl class="fees">
+        for day in game.day..=day_count {
+          <div><dt>"Day {day}"</dt><dd>"${fee_on(day).with_commas()}"</dd></div>
+        }
+      </dl>
+    </div>
+    <button class="primary pay" on.click={if event.click_count < 2 { game.pay_fee() }}>
+      "Pay ${fee_on(game.day).with_commas()} and dig"
+    </button>
+  </div>
+}
+
+// The button is never disabled, so that the advice can say why a purchase is refused.
+view Ware(tool: Tool) {
+  live is_owned = game.owned_tools.has(tool)
+
+  <li>
+    <strong>"{tool.label} · ${tool.price}"</strong>
+    <button
+      class="buy-{tool.name}"
+      class.owned={@is_owned}
+      on.click={if event.click_count < 2 { game.buy(tool) }}
+    >
+      if @is_owned { "{tool.label} owned" } else { "Buy the {tool.name}" }
+    </button>
+    <p>"{description(tool)} Once a day."</p>
+  </li>
+}
