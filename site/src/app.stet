@@ -5,6 +5,7 @@ import widgets/tooltips
 import ./game
 import ./keys
 import ./sound
+import ./views/account { Account }
 import ./views/blankets { Cards, Ledger }
 import ./views/certificate { Certificate }
 import ./views/coach { Coach }
@@ -78,7 +79,9 @@ view Page() {
         <footer><Ledger/><Legend/></footer>
       }
       :store => <Board label="The morning"><Store/></Board>
-      :account => {}
+      :account => if game.season is some(season) {
+        <Board label="The season’s account"><Account season={season}/></Board>
+      }
     }
     if game.report is some(report) {
       <Certificate report={report.assay} sample={report.sample}/>

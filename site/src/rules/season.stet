@@ -95,6 +95,17 @@ internal fn Season.enter(edit self, entry: Entry) -> Bool {
   true
 }
 
+pub data DayBook { day: Day, tools: List<Tool>, fee: Int, pay: Int }
+
+// The entries of each day that's ended.
+pub fn Season.day_books(self) -> List<DayBook> {
+  @entries.filter_map(entry => {
+    :pay(pay) = entry.deal else return none
+    tools = Tool.all.filter(tool => @entries.has(Entry { ..entry, deal: :tool(tool) }))
+    DayBook { day: entry.day, tools, fee: fee_on(entry.day), pay }
+  })
+}
+
 // A saved season is played through again, so it opens only if the rules could have reached it.
 internal fn Season.resumed(entries: [Entry]) -> Season? {
   claim if result is some(season) { season.entries == entries } else { not is_lawful(entries) }

@@ -4,7 +4,7 @@ import ../grip
 import ../rules/assay
 import ../rules/dig { Report }
 import ../rules/diggings
-import ../rules/season { fee_on }
+import ../rules/season as seasons { Season, fee_on }
 
 pub view Coach() {
   <p class="coach" role="status">{advice()}</p>
@@ -15,7 +15,7 @@ fn advice() -> Text {
   match game.scene {
     :store => diggings.story(game.digging)
     :camp => camp_advice()
-    :account => "The season is over."
+    :account => summary_of(game.season else panic("only a season has an account"))
   }
 }
 
@@ -28,6 +28,12 @@ fn news_of(notice: game.Notice) -> Text {
       "The {tool.name} costs ${tool.price}, and today’s fee is ${fee}. Your purse won’t cover both."
     }
   }
+}
+
+fn summary_of(season: Season) -> Text {
+  purse = season.purse().with_commas()
+  :broke(day) = season.standing() else return "You dug all five days, and came home with ${purse}."
+  "Your purse of ${purse} won’t cover day {day}’s fee of ${fee_on(day).with_commas()}."
 }
 
 fn camp_advice() -> Text {
