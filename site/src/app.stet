@@ -27,8 +27,13 @@ claim never uses Storage.set except [
   sound.toggle,
 ]
 
-// Nothing but an assay and the sound's switch can save more than the load.
-claim never uses Storage.set except [game.save_load, game.sell, sound.toggle]
+// Only an assay, a season's end and the sound's switch can save more than the load and its season.
+claim never uses Storage.set except [
+  game.save_load,
+  game.sell,
+  game.record_best_season,
+  sound.toggle,
+]
 
 var shows_territory = false
 var shows_help = false
@@ -47,7 +52,7 @@ action close_dialogs() {
 task warn_before_leaving {
   run while game.has_unsaved_work
 
-  await router.ask_before_leaving("Give up the load that you’re sorting?")
+  await router.ask_before_leaving("Give up the work that couldn’t be saved?")
 }
 
 view Page() {

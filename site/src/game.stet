@@ -1,6 +1,7 @@
 // The state of the game that's being played, and the moves that change it.
 import random
 import storage
+import ./rules/best_season as best_seasons { BestSeason }
 import ./rules/bookmark
 import ./rules/diggings { Digging }
 import ./rules/field { Blanket }
@@ -33,6 +34,9 @@ pub var time = F64(Random.below(10_000))
 
 live saved_fortune = storage.slot("fortune", Fortune())
 pub live fortune = @saved_fortune.value
+
+live saved_best_season = storage.slot("best_season", BestSeason())
+pub live best_season = @saved_best_season.value.purse
 
 pub live season = @trip.season
 pub live scene = @trip.scene()
@@ -111,18 +115,29 @@ pub fn toss() {
   if @phase != :aiming { return }
   var rng = random.new(Random.below(1_000_000_000))
   lucks = List.filled_by(@load_size, _ => Luck.draw(edit rng))
-  if @trip.toss(@chosen, @aim, @time, lucks) { save_load() }
+  if @trip.toss(@chosen, @aim, @time, lucks) { save_work() }
 }
 
 fn sell() {
   if not @trip.sell(@chosen) { return }
-  save_load()
+  save_work()
   assayed = @trip
   if assayed.season is none { @saved_fortune.change(it => it.collect(assayed)) }
 }
 
+// Any work on a load may end the last day. The player may then leave before seeing the account.
+fn save_work() {
+  save_load()
+  record_best_season()
+}
+
+fn record_best_season() {
+  ended = @season else return
+  if ended.standing() == :finished { @saved_best_season.change(it => it.record(ended)) }
+}
+
 fn save_load() {
-  // This is no way to reach the fortune.
+  // This is no way to reach the fortune or the best season.
   claim before Storage.set(_, key, _) { key == "load" }
 
   @has_save_failed = not Storage.set(:local, load_key, bookmark.write(@trip, @aim))

@@ -17,6 +17,25 @@ pub fn open_season() -> BrowserTab {
   tab
 }
 
+// The player has both tools, and $750 more than day 4 paid.
+pub fn open_on_day_five(fourth_pay: Int = 2400) -> BrowserTab {
+  tab = open_game()
+  saved = `{"season":[{"day":1,"deal":"fee"},{"day":1,"deal":{"pay":900}},`
+    + `{"day":2,"deal":{"tool":"screen"}},{"day":2,"deal":"fee"},{"day":2,"deal":{"pay":1200}},`
+    + `{"day":3,"deal":{"tool":"broom"}},{"day":3,"deal":"fee"},{"day":3,"deal":{"pay":1900}},`
+    + `{"day":4,"deal":"fee"},{"day":4,"deal":{"pay":2400}}]}`
+  tab.store(:local, "load", saved.replace("2400", "{fourth_pay}"))
+  tab.reload()
+  tab
+}
+
+pub fn best_season(tab: BrowserTab) -> List<Text> {
+  tab.click("Diggings")
+  shown = tab.texts(css(".best-season"))
+  tab.click("Stay here")
+  shown
+}
+
 // The digging, its posted purity, and then either the fortune or the day and the purse.
 pub fn masthead(tab: BrowserTab) -> Text { tab.texts(css("header dd")).join(" | ") }
 

@@ -1,7 +1,7 @@
 import test_tabs { BrowserTab, css, wait }
 import ../helpers { open_game, records }
 import ../season_helpers {
-  advice, earn, masthead, open_season, purse, start_season, throw_it_all_away,
+  advice, best_season, earn, masthead, open_season, purse, start_season, throw_it_all_away,
 }
 
 with test_tabs
@@ -35,6 +35,7 @@ test "two busts leave the player broke on day 3, with an account that outlasts a
     tab.reload()
   }
 
+  expect best_season(tab).is_empty()
   tab.click("Start another season")
   tab.reload()
   expect masthead(tab) == "Greenhorn Flat | 70% | 1 of 5 | $500"
@@ -68,8 +69,9 @@ test "a finished season accounts for every dollar, and leaves the fortune as it 
     "4 | None | $1,300 | $2,400", "5 | None | $1,800 | $3,000",
   ]
 
+  expect best_season(tab) == ["Best season $4,350"]
   tab.click("Start another season")
   play_a_good_season(tab, 0)
-  expect account_of(tab)[2] == "Final purse $1,350"
+  expect account_of(tab)[2] == "Final purse $1,350" and best_season(tab) == ["Best season $4,350"]
   expect records(tab) == ["Best $300", "", "", "", ""]
 }

@@ -17,7 +17,12 @@ pub view Territory(on.close) {
       <p class="warning">"Starting a load or a season gives up the load that you’re sorting."</p>
     }
     <div class="season">
-      <p>"Five days, one at each digging, on a purse of ${starting_purse}."</p>
+      <p>
+        "Five days, one at each digging, on a purse of ${starting_purse}."
+        if game.best_season is some(best) {
+          <span class="best-season">"Best season ${best.with_commas()}"</span>
+        }
+      </p>
       <button
         class="primary"
         on.click={

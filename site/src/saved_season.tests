@@ -1,0 +1,81 @@
+// A season with several tabs, full storage or a damaged save.
+import json
+import test_tabs { BrowserTab, css, wait }
+import ./helpers { numbers, open_game }
+import ./rules/layouts { gold_worth }
+import ./season_helpers {
+  best_season, dig_up, earn, masthead, open_on_day_five, open_season, purse, start_season,
+  throw_it_all_away,
+}
+
+with test_tabs
+
+test "no tab lowers the best season, even one that hasn't heard of it" {
+  (other, best) = each((9000, "Best season $9,000"), (10, "Best season $4,350"))
+  tab = open_on_day_five()
+  dig_up(tab, [gold_worth(:wash, 3000)])
+  tab.store(:local, "best_season", json.fill(`{"purse": ?}`, other), is_heard: false)
+  tab.click("Assay blanket 1")
+  tab.reload()
+  expect tab.is_visible("Season finished") and best_season(tab) == [best]
+}
+
+test "a bust on day 5 sets the best season, even at $0 and if it's left in the air" {
+  tab = open_on_day_five(fourth_pay: 1050)
+  tab.click("Pay $1,800 and dig")
+  expect best_season(tab).is_empty()
+  throw_it_all_away(tab)
+  tab.reload()
+  expect tab.is_visible("Season finished") and best_season(tab) == ["Best season $0"]
+}
+
+test "a damaged season is dropped for a single load, and the fortune and best season are untouched" {
+  tab = open_game()
+  tab.store(:local, "fortune", `{"best_pay": [["flat", 900]]}`)
+  tab.store(:local, "best_season", `{"purse": 4350}`)
+  start_season(tab)
+  tab.click("Buy the broom")
+  earn(tab, [700])
+  saved = tab.stored(:local, "load") else panic("nothing was saved")
+  tab.store(:local, "load", saved.replace("700", each("5000", "gold!")))
+  tab.reload()
+  expect masthead(tab) == "Greenhorn Flat | 70% | $900" and tab.is_visible("8 tosses left")
+  expect tab.texts(css(".controls button")) == ["Toss blanket 1"]
+  expect best_season(tab) == ["Best season $4,350"]
+}
+
+test "two tabs each go on with their own season, and the last to save decides the whole of it" {
+  first = open_season()
+  second = open_game()
+  first.click("Buy the broom")
+  second.click("Pay $100 and dig")
+  second.press("space")
+
+  // A refusal saves nothing.
+  first.click("Buy the screen")
+  third = open_game()
+  expect [first, second, third].map(purse) == [350, 400, 400] and third.is_visible("7 tosses left")
+  first.click("Pay $100 and dig")
+  wait(6s)
+  third.reload()
+  expect [first, second, third].map(purse) == [250, 400, 250] and third.is_visible("8 tosses left")
+}
+
+test "a purchase that couldn't be saved stands, has the browser ask, and isn't undone by an older save" {
+  tab = open_season()
+  tab.set_storage_full(true)
+  tab.click("Buy the broom")
+  expect purse(tab) == 350
+  tab.reload()
+  expect tab.browser_messages() == ["Leave site?"] and masthead(tab) == "Greenhorn Flat | 70% | $0"
+}
+
+test "once there's room again, the next move saves the whole season" {
+  tab = open_season()
+  tab.set_storage_full(true)
+  tab.click("Buy the broom")
+  tab.set_storage_full(false)
+  tab.click("Pay $100 and dig")
+  tab.reload()
+  expect purse(tab) == 250 and tab.browser_messages().is_empty()
+}
