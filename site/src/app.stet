@@ -23,6 +23,7 @@ claim never uses Storage.set except [
   game.buy,
   game.pay_fee,
   game.toss,
+  game.use_tool,
   game.sell,
   sound.toggle,
 ]

@@ -9,7 +9,7 @@ import ./rules/flight { Aim, Luck, opening_aim }
 import ./rules/fortune as fortunes { Fortune }
 import ./rules/round { tosses_per_load }
 import ./rules/survey as surveys { Survey }
-import ./rules/tools { Tool }
+import ./rules/tools { Outcome, Tool }
 import ./rules/trip as trips { Trip }
 import ./rules/wind
 
@@ -22,10 +22,14 @@ var opening = bookmark.resume(Storage.get(:local, load_key))
 var trip = @opening.trip
 pub var chosen: Blanket = @opening.chosen
 pub var aim = @opening.aim
+
+// The last toss's aim, or else the opening one. A tool's use saves this, and not an aim in the
+// making.
+var aim_to_save = @opening.aim
 var has_save_failed = false
 
 // What came of the player's last request, for the advice to tell.
-pub type Notice = bought(Tool) | not_sold(Tool)
+pub type Notice = bought(Tool) | not_sold(Tool) | tried(Tool, Blanket, Outcome)
 
 pub var notice: Notice? = none
 
@@ -44,6 +48,7 @@ pub live day = @trip.day()
 pub live owned_tools = Tool.all.filter(tool => @trip.owns(tool))
 
 live dig = @trip.dig
+pub live spent_tools = @dig.spent
 pub live digging = @dig.digging
 pub live load_size = @digging.load_size()
 pub live ground = @dig.ground_as_seen()
@@ -84,6 +89,7 @@ fn move_on() {
 fn face_a_new_load() {
   @chosen = 1
   @aim = opening_aim
+  @aim_to_save = opening_aim
   @notice = none
 }
 
@@ -100,7 +106,14 @@ pub fn pay_fee() {
 }
 
 pub fn choose(blanket: Blanket) {
-  if @can_choose and @survey.heaps[blanket - 1].count > 0 { @chosen = blanket }
+  if not @can_choose or @survey.heaps[blanket - 1].count == 0 { return }
+  @chosen = blanket
+  @notice = none
+}
+
+fn take_up_the_offer() {
+  @chosen = @survey.suggestion else @chosen
+  @notice = none
 }
 
 pub fn take_aim(stand: Int, height: Int) {
@@ -115,11 +128,26 @@ pub fn toss() {
   if @phase != :aiming { return }
   var rng = random.new(Random.below(1_000_000_000))
   lucks = List.filled_by(@load_size, _ => Luck.draw(edit rng))
-  if @trip.toss(@chosen, @aim, @time, lucks) { save_work() }
+  if not @trip.toss(@chosen, @aim, @time, lucks) { return }
+  @aim_to_save = @aim
+  @notice = none
+  save_work()
+}
+
+pub fn use_tool(tool: Tool) {
+  blanket = @chosen
+  outcome = @trip.use_tool(tool, blanket)
+  if outcome is :moved(_) {
+    take_up_the_offer()
+    save_work()
+  }
+
+  @notice = :tried(tool, blanket, outcome)
 }
 
 fn sell() {
   if not @trip.sell(@chosen) { return }
+  @notice = none
   save_work()
   assayed = @trip
   if assayed.season is none { @saved_fortune.change(it => it.collect(assayed)) }
@@ -140,7 +168,7 @@ fn save_load() {
   // This is no way to reach the fortune or the best season.
   claim before Storage.set(_, key, _) { key == "load" }
 
-  @has_save_failed = not Storage.set(:local, load_key, bookmark.write(@trip, @aim))
+  @has_save_failed = not Storage.set(:local, load_key, bookmark.write(@trip, @aim_to_save))
 
   // Resuming the save before this one would give back a toss, a payment or a blanket that's sold.
   if @has_save_failed { _ = Storage.set(:local, load_key, none) }
@@ -171,5 +199,5 @@ fn advance(seconds: F64) {
   @time += seconds
   if @phase != :flying { return }
   @trip.let_fall(seconds)
-  if @phase != :flying { @chosen = @survey.suggestion else @chosen }
+  if @phase != :flying { take_up_the_offer() }
 }

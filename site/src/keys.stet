@@ -3,8 +3,9 @@ import widgets/shortcuts { Command }
 import ./game
 import ./grip
 import ./rules/field { Blanket, blankets }
+import ./rules/tools { Tool }
 
-type Move = nudge(along: Int, up: Int) | choose(Blanket) | proceed | call_off
+type Move = nudge(along: Int, up: Int) | choose(Blanket) | use_tool(Tool) | proceed | call_off
 
 const commands: List<Command<Move>> = [
   Command { id: Move.nudge(-10, 0), label: "Step upwind", keys: "left" },
@@ -13,6 +14,8 @@ const commands: List<Command<Move>> = [
   Command { id: Move.nudge(0, -10), label: "Toss lower", keys: "down" },
   Command { id: Move.proceed, label: "Toss", keys: "space" },
   Command { id: Move.call_off, label: "Call off a toss", keys: "escape" },
+  Command { id: Move.use_tool(:broom), label: "Use the broom", keys: "b" },
+  Command { id: Move.use_tool(:screen), label: "Use the screen", keys: "s" },
 ]
   + blankets.map(blanket => Command {
     id: Move.choose(blanket),
@@ -32,6 +35,11 @@ pub fn press(event: KeyEvent) {
       game.choose(blanket)
 
       // Another card may have the focus, and would take the next Space for itself.
+      Window.focus("go")
+    }
+    :use_tool(tool) => if game.season is not none and not event.repeat {
+      grip.call_off()
+      game.use_tool(tool)
       Window.focus("go")
     }
     :proceed => if not event.repeat { game.proceed() }

@@ -4,6 +4,8 @@ import ../grip
 import ../rules/assay
 import ../rules/dig { Report }
 import ../rules/diggings
+import ../rules/field { Blanket }
+import ../rules/tools { Refusal, Tool }
 import ../rules/season as seasons { Season, fee_on }
 
 pub view Coach() {
@@ -11,7 +13,7 @@ pub view Coach() {
 }
 
 fn advice() -> Text {
-  if game.notice is some(notice) { return news_of(notice) }
+  if game.notice is some(notice) and not grip.is_armed { return news_of(notice) }
   match game.scene {
     :store => diggings.story(game.digging)
     :camp => camp_advice()
@@ -27,6 +29,41 @@ fn news_of(notice: game.Notice) -> Text {
       fee = fee_on(game.day).with_commas()
       "The {tool.name} costs ${tool.price}, and today’s fee is ${fee}. Your purse won’t cover both."
     }
+    :tried(tool, blanket, :moved(count)) => with_outlook(work_of(tool, blanket, count))
+    :tried(tool, blanket, :refused(why)) => with_outlook(refusal_of(tool, blanket, why))
+  }
+}
+
+fn work_of(tool: Tool, blanket: Blanket, count: Int) -> Text {
+  grains = count.with_noun("grain", "grains")
+  match tool {
+    :broom => "The broom swept {grains} from blanket {blanket} onto blanket {blanket - 1}."
+    :screen => "The screen threw {grains} from blanket {blanket} into the desert."
+  }
+}
+
+fn refusal_of(tool: Tool, blanket: Blanket, why: Refusal) -> Text {
+  count = game.survey.heaps[blanket - 1].count
+  match why {
+    :not_owned => "You haven’t bought the {tool.name}."
+    :day_is_over => "The day is over, so it’s too late for the {tool.name}."
+    :in_the_air => "The {tool.name} has to wait until the gravel is down."
+    :spent => "The {tool.name} works once a day, and you’ve used it."
+    :first_blanket => "The broom can’t sweep blanket 1, since there’s no blanket to its left."
+    :too_many_grains => "The screen takes 300 grains at most, and blanket {blanket} has {count}."
+
+    // The chosen blanket is never empty, so this can only be the screen's.
+    :nothing_to_move => "No grain on blanket {blanket} is wider than 4.5 mm."
+  }
+}
+
+// News of a tool doesn't push out what a sale would bring, or how the day ended.
+fn with_outlook(news: Str) -> Text {
+  match game.phase {
+    :aiming | :flying => news
+    :choosing => "{news} {sale_outlook()}"
+    :assayed => "{news} {camp_advice()}"
+    :bust => "{news} The desert has taken every grain."
   }
 }
 
@@ -42,7 +79,7 @@ fn camp_advice() -> Text {
     :aiming if not game.has_begun => opening_advice()
     :aiming => sorting_advice()
     :flying => "The wind does the washing…"
-    :choosing => selling_advice()
+    :choosing => "That’s eight tosses. Choose one blanket for the assayer. {sale_outlook()}"
     :assayed => verdict_of(game.report else panic("an assayed round has a report"))
     :bust => "The desert has taken every grain. Next time, stand farther upwind or toss lower."
   }
@@ -71,15 +108,13 @@ fn sorting_advice() -> Text {
   }
 }
 
-fn selling_advice() -> Text {
-  outlook = match game.chosen_heap.reading {
+fn sale_outlook() -> Text {
+  match game.chosen_heap.reading {
     :by_moonlight(_) => "Only the assay can tell what’s really gold."
     :by_daylight(tally) if tally.would_pass =>
       "Blanket {game.chosen} would fetch ${tally.worth.with_commas()}."
     :by_daylight(_) | :empty => "Blanket {game.chosen} would be rejected."
   }
-
-  "That’s eight tosses. Choose one blanket for the assayer. {outlook}"
 }
 
 fn verdict_of(report: Report) -> Text {

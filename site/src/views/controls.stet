@@ -1,10 +1,16 @@
 // The bar for aiming and tossing.
 import ../game
+import ../grip
 import ../rules/flight
 import ../rules/round { tosses_per_load }
+import ../rules/tools { Tool }
 
 pub view Controls() {
-  <section class="controls" aria-label="The shovel">
+  <section
+    class="controls"
+    class.equipped={not game.owned_tools.is_empty()}
+    aria-label="The shovel"
+  >
     <TossesLeft/>
     <label>
       "Where to stand"
@@ -32,6 +38,11 @@ pub view Controls() {
         on.input={game.take_aim(game.aim.stand, value)}
       />
     </label>
+    if not game.owned_tools.is_empty() {
+      <div class="kit">
+        for tool in game.owned_tools { <ToolButton tool={tool}/> }
+      </div>
+    }
     // This isn't disabled during a toss, since it would lose the keyboard's focus. Its job changes
     // with each press, so a double click counts as one.
     <button
@@ -48,6 +59,32 @@ pub view Controls() {
       }
     </button>
   </section>
+}
+
+table tip_for(tool: Tool) -> Str {
+  :broom  => "Sweep the chosen blanket to the left (B)"
+  :screen => "Throw out the chosen blanket’s lumps (S)"
+}
+
+// This is never disabled, so that the advice can say why a use is refused.
+view ToolButton(tool: Tool) {
+  live is_spent = game.spent_tools.has(tool)
+
+  <button
+    class.used={@is_spent}
+    data-tip={if @is_spent { "Used today" } else { tip_for(tool) }}
+    on.keydown.space={event.stop_propagation()}
+    on.click={
+      if event.click_count >= 2 { return }
+      grip.call_off()
+      game.use_tool(tool)
+
+      // Space goes on tossing after a click. A key leaves the focus here, in case it's still held.
+      if event.click_count == 1 { Window.focus("go") }
+    }
+  >
+    {tool.label}
+  </button>
 }
 
 // What follows a load that's over.
