@@ -129,6 +129,14 @@ test "the game's keys do nothing while the help is open" {
   expect tab.count(css("dialog")) == 0 and tab.is_visible("8 tosses left")
 }
 
+test "the help explains the season and its tools" {
+  tab = open_game()
+  tab.click("How to play")
+  for words in ["a purse of $500", "from $100 to $1,800", "Broom, $150.", "Screen, $900."] {
+    expect tab.has_text(css("dialog"), words)
+  }
+}
+
 test "with storage full, a toss lands as usual, and the browser asks before a reload loses it" {
   tab = open_game()
   tab.set_storage_full(true)

@@ -3,6 +3,9 @@ import widgets/dialog
 import widgets/shortcuts { KeyCaps }
 import ../game
 import ../rules/assay
+import ../rules/season { day_count, fee_on, starting_purse }
+import ../rules/tools { Tool }
+import ./store
 
 pub view Help(on.close) {
   <dialog.Dialog class="help" aria-label="How to play" on.close={on.close()}>
@@ -29,6 +32,23 @@ pub view Help(on.close) {
         " Extra purity earns nothing. The gold in a card’s bar only has to reach the white mark."
       </li>
     </ul>
+    <h3>"A season"</h3>
+    <p>
+      "Start one from the list of diggings. It’s five days, one at each digging, on a purse of "
+      "${starting_purse}. Each morning you pay a fee, which rises from ${fee_on(1)} to "
+      "${fee_on(day_count).with_commas()}, and each sale adds its pay. No day can be dug again, and if "
+      "you can’t meet a fee you’re broke. Your best season is your highest purse after all five days. "
+      "It doesn’t count toward your fortune."
+    </p>
+    <p>
+      "The store sells two tools, which last the season. Each works on the chosen blanket once a "
+      "day, even after the eighth toss, and costs no toss."
+    </p>
+    <ul>
+      for tool in Tool.all {
+        <li><strong>"{tool.label}, ${tool.price}."</strong> " {store.description(tool)}"</li>
+      }
+    </ul>
     <p class="keys wide-only">
       <span><KeyCaps keys="1"/> " to " <KeyCaps keys="6"/> " choose"</span>
       <span>
@@ -39,6 +59,8 @@ pub view Help(on.close) {
         " aim"
       </span>
       <span><KeyCaps keys="space"/> " toss"</span>
+      <span><KeyCaps keys="b"/> " broom"</span>
+      <span><KeyCaps keys="s"/> " screen"</span>
     </p>
     <button class="primary" on.click={on.close()}>"Back to the shovel"</button>
   </dialog.Dialog>
