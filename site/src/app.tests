@@ -1,6 +1,7 @@
 import test_tabs { BoundingBox, BrowserTab, css, wait }
 import ./helpers { aim, dig_at, numbers, open_game, open_with_a_clean_toss, screens, toss }
 import ./rules/diggings { Digging }
+import ./season_helpers { earn, open_on_day_five, open_season }
 
 with test_tabs
 
@@ -205,13 +206,15 @@ test "nothing spills out, from a phone to a desktop" {
   }
 }
 
+const top_parts: List<Text> = ["h1", "header dl", ".tools", ".coach"]
+
+const camp_parts: List<Text> =
+  top_parts + [".stage", ".blanket", ".desert", ".tosses", "input", ".go", ".ledger", ".legend"]
+
 // The parts of the page that can't be seen whole without scrolling, or that lie over another.
-fn misplaced(tab: BrowserTab, width: Int, height: Int) -> List<Text> {
+fn misplaced(tab: BrowserTab, parts: [Text], width: Int, height: Int) -> List<Text> {
   var boxes = List<(Text, BoundingBox)>()
-  for part in [
-    "h1", "header dl", ".tools", ".coach", ".stage", ".blanket", ".desert", ".tosses", "input",
-    ".go", ".ledger", ".legend",
-  ] {
+  for part in parts {
     for box in tab.bounding_boxes(css(part)) { boxes.push((part, box)) }
   }
 
@@ -233,16 +236,55 @@ test "the whole game is in view on a phone held either way, and holds still duri
   for (width, height) in screens {
     tab.resize(width, height)
     dig_at(tab, digging)
-    expect (width, height, misplaced(tab, width, height)) == (width, height, [])
-    expect not tab.overflows_horizontally(css("html, .blanket"))
-    (stage, button) = (tab.bounding_box(css(".stage")), tab.bounding_box(css(".go")))
-    expect stage.height >= 0.28 * F64(height) and button.height >= 44.0
-    tab.click(css(".go"))
-    expect tab.bounding_box(css(".stage")) == stage and tab.bounding_box(css(".go")) == button
+    expect_a_steady_fit(tab, camp_parts, width, height)
   }
+}
+
+fn expect_a_steady_fit(tab: BrowserTab, parts: [Text], width: Int, height: Int) {
+  expect (width, height, misplaced(tab, parts, width, height)) == (width, height, [])
+  expect not tab.overflows_horizontally(css("html, .blanket, .tosses, .controls button"))
+  (stage, button) = (tab.bounding_box(css(".stage")), tab.bounding_box(css(".go")))
+  expect stage.height >= 0.28 * F64(height) and button.height >= 44.0
+  tab.click(css(".go"))
+  expect tab.bounding_box(css(".stage")) == stage and tab.bounding_box(css(".go")) == button
+}
+
+test "a season's camp, with both tools, fits the same screens" {
+  set_time_limit(5m)
+  for (width, height) in screens {
+    tab = open_on_day_five()
+    tab.resize(width, height)
+    tab.click(css(".pay"))
+    expect_a_steady_fit(tab, camp_parts + [".kit button"], width, height)
+    tab.close()
+  }
+}
+
+fn expect_the_board_to_fit(tab: BrowserTab) {
+  for (width, height) in screens {
+    tab.resize(width, height)
+    expect (width, height, misplaced(tab, top_parts + ["#board"], width, height))
+      == (width, height, [])
+    expect not tab.overflows_horizontally(css("html, #board, #board div"))
+  }
+}
+
+test "the store and the longest account fit the same screens" {
+  set_time_limit(5m)
+  tab = open_season()
+  expect_the_board_to_fit(tab)
+  earn(tab, [1200])
+  for tool in ["screen", "broom"] { tab.click("Buy the {tool}") }
+  earn(tab, [1500, 2000, 2500, 3000])
+  expect_the_board_to_fit(tab)
 }
 
 test "random clicks and keys break nothing" {
   set_time_limit(120s)
   open_game().run_random_steps(40)
+}
+
+test "random clicks and keys break nothing in a season" {
+  set_time_limit(120s)
+  open_on_day_five().run_random_steps(40)
 }

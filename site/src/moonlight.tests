@@ -3,6 +3,8 @@ import test_tabs { BrowserTab, css }
 import ./helpers { aim, dig_at, numbers, open_game, open_with_a_clean_toss, records, toss }
 import ./rules/diggings { Digging }
 import ./rules/grains { Grain, Mineral }
+import ./rules/layouts { several }
+import ./season_helpers { dig_up, open_on_day_five }
 
 with test_tabs
 
@@ -89,6 +91,31 @@ test "moonlight hides as much of a resumed load, and the advice keeps its verdic
   tab.reload()
   expect tab.texts(css("header dd")) == ["Moonlight Wash", "85%", "${pay.with_commas()}"]
   expect numbers(tab, ".blanket .count") == [720, 0, 0, 0, 0, 0] and tab.is_visible("8 tosses left")
+}
+
+// All that the page says as both tools are used on a pile that's mostly `mineral`.
+fn said_of(mineral: Mineral) -> List<Text> {
+  tab = open_on_day_five()
+  dig_up(tab, [[], several(3, mineral, 24) + several(1, :dust, 46)])
+  var said = List<Text>()
+  for key in ["2", "s", "b", "s"] {
+    tab.press(key)
+    said += tab.texts(css("header, .coach, .cards, .controls, footer"))
+  }
+
+  expect_no_hint(
+    tab,
+    "The screen works once a day, and you’ve used it. Only the assay can tell what’s really gold.",
+  )
+  tab.click("Assay blanket 1")
+  expect tab.is_visible("Rejected") == (mineral == :pyrite)
+  tab.close()
+  said
+}
+
+test "by moonlight, a season and its tools say just the same of pyrite as of gold" {
+  set_time_limit(120s)
+  expect said_of(:gold) == said_of(:pyrite)
 }
 
 // This toss leaves nearly all of the gold on blanket 1, and spills a little dust onto blanket 2.

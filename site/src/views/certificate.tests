@@ -1,5 +1,6 @@
 import test_tabs { BrowserTab, css, wait }
 import ../helpers { aim, numbers, open_game, play_eight_tosses, screens, toss }
+import ../season_helpers { open_season, sell_for }
 
 with test_tabs
 
@@ -107,6 +108,17 @@ test "either verdict is in view without scrolling, on each screen" {
   tab.click("Assay blanket {blanket}")
   wait(2s)
   expect tab.has_text(css(".stamp"), verdict)
+  for (width, height) in screens {
+    tab.resize(width, height)
+    expect (width, height, shows_its_stamp(tab)) == (width, height, true)
+  }
+}
+
+test "either verdict of a season's day is in view too" {
+  set_time_limit(120s)
+  tab = open_season()
+  sell_for(tab, each(500, 0))
+  wait(2s)
   for (width, height) in screens {
     tab.resize(width, height)
     expect (width, height, shows_its_stamp(tab)) == (width, height, true)

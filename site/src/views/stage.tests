@@ -4,6 +4,8 @@ import ../picture/frame { Frame }
 import ../picture/gravel { resting_y }
 import ../rules/dig { Dig }
 import ../rules/diggings { Digging }
+import ../rules/layouts { lay_out, several }
+import ../season_helpers { dig_up, open_on_day_five }
 
 with test_tabs
 
@@ -131,4 +133,22 @@ test "the forecast is for the blanket that's chosen" {
   tab.click(css(".blanket-6"))
   wait(1s)
   expect tab.color_at(action, 400.0, frame.row_top() - 8.0).a < 100
+}
+
+// The lump starts in the middle of blanket 3, at 595.
+test "a grain that a tool moves is drawn where it now lies" {
+  set_time_limit(120s)
+  piles = [several(1, :gold, 14), [], several(1, :dust, 50)]
+  lump = lay_out(:wash, piles).find(595) else panic("blanket 3 is empty")
+  tab = open_on_day_five()
+  tab.resize(1200, 800)
+  dig_up(tab, piles)
+  size = tab.bounding_box(action)
+  y = resting_y(Frame.fitting(size.width, size.height), lump)
+  places = [595.0, 445.0, 1160.0]
+  for (keys, place) in [("3", 595.0), ("3 b", 445.0), ("2 s", 1160.0)] {
+    for key in keys.words() { tab.press(key) }
+    wait(500ms)
+    expect places.filter(x => tab.color_at(action, x, y).a > 100) == [place]
+  }
 }
