@@ -17,8 +17,8 @@ pub fn BestSeason.new() -> BestSeason { BestSeason {} }
 pub fn BestSeason.record(edit self, season: Season) {
   // A season that's broke or still under way doesn't count, however much it has.
   proved require season.standing() == :finished
-  claim @purse == max((old @purse) else 0, season.purse())
+  claim @purse == max((old @purse) else 0, season.purse)
 
-  if @purse is some(best) and best >= season.purse() { return }
-  @purse = season.purse()
+  if @purse is some(best) and best >= season.purse { return }
+  @purse = season.purse
 }

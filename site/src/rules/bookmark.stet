@@ -94,14 +94,47 @@ pub proof fn a_half_sorted_load_comes_back_as_it_was_left(left: Trip, aim: Aim) 
 
   spec found = resume(write(left, aim))
   claim found.trip.dig.digging == left.dig.digging and found.aim == aim
+  claim found.trip.season == left.season
 
   // No toss or use of a tool is given back, and no grain is moved, added, lost or changed.
   claim found.trip.dig.round.tosses_made == left.dig.round.tosses_made
   claim found.trip.dig.spent == left.dig.spent
   claim found.trip.dig.round.ground == left.dig.round.ground
+
+  load = progress_of(left.dig, aim) else return
+  dig = Dig.resumed(load.digging, load.positions, load.tosses_made, left.dig.spent) else return
+  prove dig.round.ground == left.dig.round.ground
+  prove not dig.round.is_over()
+  prove Trip.resumed(dig, left.season) is not none
+  if left.season is some(it) {
+    prove Season.resumed(it.entries) == it
+  } else {
+    prove left.dig.spent.first() is none
+  }
+
+  prove json.try_decode<Bookmark>(write(left, aim)) == Bookmark(left, aim)
 }
 
 pub proof fn any_other_load_comes_back_fresh_at_its_digging(left: Trip, aim: Aim) {
   require not is_half_sorted(left.dig) and left.season is none
   claim is_fresh(resume(write(left, aim)), left.dig.digging)
+}
+
+// No payment, day or purchase is repeated or undone, whenever the player leaves.
+pub proof fn a_season_comes_back_with_the_same_account(left: Trip, aim: Aim) {
+  spec found = resume(write(left, aim))
+  claim found.trip.season == left.season
+
+  // Unless a load was half sorted, that of the day that's under way or comes next lies untouched.
+  claim if left.season is some(it) and not is_half_sorted(left.dig) {
+    is_fresh(found, seasons.digging_on(it.day()))
+  }
+
+  if is_half_sorted(left.dig) {
+    a_half_sorted_load_comes_back_as_it_was_left(left, aim)
+  } else if left.season is some(season) {
+    prove progress_of(left.dig, aim) is none
+    prove json.try_decode<Bookmark>(write(left, aim)) == Bookmark.season(season.entries)
+    prove Season.resumed(season.entries) == season
+  }
 }

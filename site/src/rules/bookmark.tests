@@ -95,9 +95,9 @@ fn saved_workday(entries: Str, spent: Str, tosses: Int = 3) -> Text {
 
 test "a saved season opens at its morning, or with its load and its spent tools" {
   morning = resume(saved_season()).trip
-  expect morning.scene() == :store and morning.day() == 3 and morning.season?.purse() == 2550
+  expect morning.scene() == :store and morning.day() == 3 and morning.season?.purse == 2550
   var noon = resume(saved_workday(two_days + third_fee, `["broom"]`)).trip
-  expect noon.season?.purse() == 1650 and noon.dig.tosses_left() == 5
+  expect noon.season?.purse == 1650 and noon.dig.tosses_left() == 5
   expect noon.use_tool(:broom, 2) == :refused(:spent)
 }
 

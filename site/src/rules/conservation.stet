@@ -1,7 +1,7 @@
 // The proof that the counts add up. Nothing here runs in the page.
-import ./field { Place, blankets, place_at }
+import ./field { Blanket, Place, blankets, place_at }
 import ./grains { Grain }
-import ./round { Resting, Round, grains_at }
+import ./round { Resting, Round, gold_on, grains_at }
 
 // All that the page would find by looking on each blanket in turn, and then in the desert.
 pub spec fn count_everywhere(ground: [Resting]) -> Int {
@@ -52,4 +52,19 @@ proof fn each_grain_is_counted_once(ground: [Resting], load: [Grain], kind: Grai
       == count_kind_at(ground[..last], place, kind)
         + (if place_at(ground[last].x) == place and load[last] == kind { 1 } else { 0 })
   }
+}
+
+pub proof fn no_blanket_has_more_gold_than_its_load(
+  ground: [Resting],
+  load: [Grain],
+  blanket: Blanket,
+) {
+  require ground.size == load.size and every i in 0..load.size { ground[i].grain == load[i] }
+  claim 0
+    <= gold_on(ground, blanket)
+    <= load.sum(grain => if grain.mineral == :gold { grain.weight() } else { 0 })
+
+  if load.is_empty() { return }
+  last = load.size - 1
+  no_blanket_has_more_gold_than_its_load(ground[..last], load[..last], blanket)
 }

@@ -21,6 +21,11 @@ pub type Dig {
   // Nothing is assayed while it's in the air.
   claim @shower is none or @round.assay is none
   claim not has_repeats(@spent)
+  claim @round.tosses_made > 0 or not @round.is_over()
+  // No tool works on the starting heap, so a load that hasn't been tossed can be saved as fresh.
+  claim if @round.tosses_made == 0 {
+    @round == Round(@digging.load(), @digging.posted) and @spent.is_empty() and @shower is none
+  }
   claim every method { @digging == old @digging }
   claim every method except [use_tool] { @spent == old @spent }
 
@@ -37,6 +42,8 @@ internal fn Dig.resumed(
   tosses_made: TossCount,
   spent: [Tool] = [],
 ) -> Dig? {
+  require tosses_made > 0
+
   if has_repeats(spent) { return none }
   Dig {
     digging,

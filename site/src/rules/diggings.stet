@@ -31,6 +31,8 @@ pub fn Digging.looks_like(self, grain: Grain) -> Grain {
 
 // A digging always gives the same load, so that one day's pay can be compared with another's.
 internal fn Digging.load(self) -> List<Grain> {
+  claim result.size > 300
+
   var load = match self {
     :flat => seam(:gold, 100, 14, 24) + seam(:pyrite, 170, 24, 48) + seam(:dust, 280, 14, 56)
     :gulch => seam(:gold, 140, 13, 24) + seam(:pyrite, 190, 26, 53) + seam(:dust, 270, 14, 56)
@@ -47,7 +49,11 @@ internal fn Digging.load(self) -> List<Grain> {
 pub fn Digging.load_size(self) -> Size { @load().size }
 
 // What all the gold in a load is worth.
-pub fn Digging.riches(self) -> Int { assay.worth(@load()) }
+pub fn Digging.riches(self) -> Int {
+  claim result >= 0
+
+  assay.worth(@load())
+}
 
 // Grains of one mineral, with more small ones than large.
 fn seam(mineral: Mineral, count: Size, smallest: GrainSize, largest: GrainSize) -> List<Grain> {

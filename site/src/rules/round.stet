@@ -155,6 +155,15 @@ pub fn Round.use_tool(edit self, tool: Tool, blanket: Blanket) -> Outcome {
     }
   }
 
+  // These carry the proof in moonlight.stet, that no mineral has a say in what's told or seen.
+  claim result
+    == if old @is_over() { :refused(:day_is_over) } else { tool.outcome_on(old @ground, blanket) }
+  claim every i, before in old @ground {
+    if result is :moved(_) and is_named(tool, blanket, before) {
+      @ground[i].x == tool.destination(before.x, blanket)
+    }
+  }
+
   if @is_over() { return :refused(:day_is_over) }
   outcome = tool.outcome_on(@ground, blanket)
   if outcome is :refused(_) { return outcome }

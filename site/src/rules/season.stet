@@ -1,4 +1,5 @@
 // A season is its account. The day, the purse and the tools all follow from the entries.
+import ./bookkeeping
 import ./diggings { Digging }
 import ./tools { Tool }
 
@@ -32,17 +33,17 @@ fn Entry.amount(self) -> Int {
 
 pub type Standing = morning(Day) | at_work(Day) | broke(Day) | finished
 
-pub type Season { pub readonly entries: List<Entry> = [] }
-  // Each entry was allowed when it was made.
-  claim is_lawful(@entries)
-  claim purse_after(@entries) >= 0
+pub type Season { pub readonly entries: List<Entry> = [], pub readonly purse: Int = starting_purse }
+  claim @purse == bookkeeping.purse_after(@entries) and @purse >= 0
+  claim bookkeeping.stands_at(@entries, standing_after(@entries, @purse))
+  claim bookkeeping.is_reachable(@entries)
+  claim bookkeeping.has_each_deal_once(@entries)
 
 pub fn Season.new() -> Season { Season {} }
 
-pub fn Season.purse(self) -> Int { purse_after(@entries) }
-pub fn Season.standing(self) -> Standing { standing_after(@entries) }
+pub fn Season.standing(self) -> Standing { standing_after(@entries, @purse) }
 pub fn Season.is_over(self) -> Bool { @standing() is :broke(_) | :finished }
-pub fn Season.owns(self, tool: Tool) -> Bool { has_bought(@entries, tool) }
+pub fn Season.owns(self, tool: Tool) -> Bool { @entries.any(entry => entry.deal == :tool(tool)) }
 
 // The day that's under way or comes next, or else the last.
 pub fn Season.day(self) -> Day {
@@ -52,46 +53,37 @@ pub fn Season.day(self) -> Day {
   }
 }
 
-fn purse_after(entries: [Entry]) -> Int { starting_purse + entries.sum(entry => entry.amount()) }
-
-fn has_bought(entries: [Entry], tool: Tool) -> Bool {
-  entries.any(entry => entry.deal == :tool(tool))
-}
-
-fn standing_after(entries: [Entry]) -> Standing {
+fn standing_after(entries: [Entry], purse: Int) -> Standing {
   latest = entries.last() else return :morning(1)
   match latest.deal {
     :tool(_) => :morning(latest.day)
     :fee => :at_work(latest.day)
     :pay(_) if latest.day == day_count => :finished
-    :pay(_) if purse_after(entries) < fee_on(latest.day + 1) => :broke(latest.day + 1)
+    :pay(_) if purse < fee_on(latest.day + 1) => :broke(latest.day + 1)
     :pay(_) => :morning(latest.day + 1)
   }
 }
 
-fn may_follow(entries: [Entry], next: Entry) -> Bool {
-  standing = standing_after(entries)
+fn Season.allows(self, next: Entry) -> Bool {
   match next.deal {
-    :tool(tool) => standing == :morning(next.day)
-      and not has_bought(entries, tool)
-      and purse_after(entries) - tool.price >= fee_on(next.day)
-    :fee => standing == :morning(next.day) and purse_after(entries) >= fee_on(next.day)
+    :tool(tool) => @standing() == :morning(next.day)
+      and not @owns(tool)
+      and @purse - tool.price >= fee_on(next.day)
+    :fee => @standing() == :morning(next.day)
     :pay(dollars) =>
-      standing == :at_work(next.day) and 0 <= dollars <= digging_on(next.day).riches()
+      @standing() == :at_work(next.day) and 0 <= dollars <= digging_on(next.day).riches()
   }
-}
-
-internal spec fn is_lawful(entries: [Entry]) -> Bool {
-  every i in 0..entries.size { may_follow(entries[..i], entries[i]) }
 }
 
 // This is the only way into an account. Returns false if the rules don't allow the entry.
 internal fn Season.enter(edit self, entry: Entry) -> Bool {
-  claim result == may_follow(old @entries, entry)
+  claim result == bookkeeping.may_follow(old @entries, entry)
+  claim if old @standing() == :at_work(entry.day) and entry.deal == :pay(0) { result }
   claim if result { @entries == old @entries + [entry] } else { identical(self, old self) }
 
-  if not may_follow(@entries, entry) { return false }
+  if not @allows(entry) { return false }
   @entries.push(entry)
+  @purse += entry.amount()
   true
 }
 
@@ -108,7 +100,11 @@ pub fn Season.day_books(self) -> List<DayBook> {
 
 // A saved season is played through again, so it opens only if the rules could have reached it.
 internal fn Season.resumed(entries: [Entry]) -> Season? {
-  claim if result is some(season) { season.entries == entries } else { not is_lawful(entries) }
+  claim if result is some(season) {
+    season.entries == entries
+  } else {
+    not bookkeeping.is_reachable(entries)
+  }
 
   var season = Season()
   for entry in entries {

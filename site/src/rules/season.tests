@@ -13,19 +13,19 @@ test "a tool may leave just the morning's fee, and not a dollar less" {
   (pay, is_sold) = each((900, true), (899, false))
   var season = after_day_one(pay)
   expect season.enter(on(2, :tool(:screen))) == is_sold and season.owns(:screen) == is_sold
-  expect season.purse() == if is_sold { 400 } else { 1299 }
+  expect season.purse == if is_sold { 400 } else { 1299 }
 }
 
 test "a purse that just meets the fee goes on, and a dollar less is broke" {
   (pay, standing) = each((900, Standing.morning(3)), (899, Standing.broke(3)))
   var season = after_day_one(0)
-  expect season.enter(on(2, :fee)) and season.purse() == 0
+  expect season.enter(on(2, :fee)) and season.purse == 0
   expect season.enter(on(2, :pay(pay))) and season.standing() == standing
 }
 
 // Greenhorn Flat's load holds $1,223.
 test "no season opens that the rules couldn't have reached" {
-  expect after_day_one(1223).purse() == 1623
+  expect after_day_one(1223).purse == 1623
   barren: List<Entry> = [on(1, :fee), on(1, :pay(0))]
   unreachable: List<List<Entry>> = [
     [on(2, :fee)],

@@ -26,7 +26,7 @@ test "five days' pay, less the fees and both tools, is the final purse" {
   (last_pay, final_purse) = each((3000, 4350), (0, 1350))
   var trip = Trip.new_season(), mornings = List<Int?>()
   for pay in [900, 1200, 1900, 2400, last_pay] {
-    mornings.push(trip.season?.purse())
+    mornings.push(trip.season?.purse)
     if trip.day() == 2 { expect trip.buy(:screen) and not trip.buy(:broom) }
     if trip.day() == 3 { expect trip.buy(:broom) }
     expect trip.pay_fee()
@@ -35,7 +35,7 @@ test "five days' pay, less the fees and both tools, is the final purse" {
   }
 
   expect mornings == [500, 1300, 1200, 2050, 3150]
-  expect trip.season?.purse() == final_purse and trip.season?.standing() == :finished
+  expect trip.season?.purse == final_purse and trip.season?.standing() == :finished
   expect trip.scene() == :account and not trip.pay_fee() and not toss(edit trip, opening_aim)
 }
 
@@ -54,9 +54,9 @@ test "a screen that loses the last grain ends the day, and works again on the ne
   for purse in [1800, 0] {
     expect trip.dig.spent.is_empty() and trip.pay_fee()
     sort_into(edit trip, [several(2, :pyrite, 46)])
-    expect trip.use_tool(:screen, 1) == :moved(2) and trip.dig.phase() == :bust
+    expect trip.use_tool(:screen, 1) == :moved(2) and trip.dig.phase() == :bust and not trip.sell(1)
     trip.move_on()
-    expect trip.season?.purse() == purse
+    expect trip.season?.purse == purse
   }
 
   expect trip.season?.standing() == :finished
@@ -117,10 +117,14 @@ fn make(move: Move, edit trip: Trip, edit model: Model) {
     }
   }
 
-  expect trip.season?.purse() == model.purse and trip.day() == min(model.day, 5)
+  expect trip.season?.purse == model.purse and trip.day() == min(model.day, 5)
   expect Tool.all.all(tool => trip.owns(tool) == model.owned.has(tool))
   expect (trip.scene() == :account) == model.is_over()
   expect (trip.scene() == :camp) == (model.hour != :morning)
+  if model.hour == :evening and trip.season is some(season) {
+    gain = season.day_books().sum(book => book.pay - book.fee - book.tools.sum(tool => tool.price))
+    expect 500 + gain == model.purse
+  }
 }
 
 test "a season agrees with a plain model, whatever is tried out of turn" (steps: Steps) {

@@ -37,7 +37,7 @@ pub view Account(season: Season) {
     <div class="days">
       <data_table.Table table={@table} label="The season’s days" cards={false}/>
     </div>
-    <p class="sum">"Final purse " <strong>"${season.purse().with_commas()}"</strong></p>
+    <p class="sum">"Final purse " <strong>"${season.purse.with_commas()}"</strong></p>
     <button class="primary" on.click={if event.click_count < 2 { game.start_season() }}>
       "Start another season"
     </button>

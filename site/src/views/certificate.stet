@@ -44,7 +44,7 @@ pub view Certificate(report: Assay, sample: List<Grain>) {
       }
       if game.season is some(season) {
         <p class="takings">
-          "Day {game.day} ends with ${season.purse().with_commas()} in your purse."
+          "Day {game.day} ends with ${season.purse.with_commas()} in your purse."
         </p>
         <footer><button class="onward" on.click={game.proceed()}>{way_on()}</button></footer>
       } else {

@@ -68,7 +68,7 @@ fn with_outlook(news: Str) -> Text {
 }
 
 fn summary_of(season: Season) -> Text {
-  purse = season.purse().with_commas()
+  purse = season.purse.with_commas()
   :broke(day) = season.standing() else return "You dug all five days, and came home with ${purse}."
   "Your purse of ${purse} won’t cover day {day}’s fee of ${fee_on(day).with_commas()}."
 }

@@ -10,7 +10,7 @@ pub view Masthead(children: view()) {
       <div><dt>"Posted purity"</dt><dd>"{game.digging.posted}%"</dd></div>
       if game.season is some(season) {
         <div><dt>"Day"</dt><dd class="day">"{game.day} of {day_count}"</dd></div>
-        <div><dt>"Purse"</dt><dd class="purse">"${season.purse().with_commas()}"</dd></div>
+        <div><dt>"Purse"</dt><dd class="purse">"${season.purse.with_commas()}"</dd></div>
       } else {
         <div>
           <dt>"Your fortune"</dt><dd class="fortune">"${game.fortune.total().with_commas()}"</dd>
