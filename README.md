@@ -5,7 +5,8 @@ shovelful of gravel, and gold drops first, pyrite flies farther and dust farthes
 tosses to gather the gold on one blanket that's pure enough for the assayer.
 
 There are five diggings, from a steady dawn to a night when pyrite looks just like gold. Your best
-pay from each is kept in the browser, and so is the load that you're sorting.
+pay from each is kept in the browser, and so is the load that you're sorting. Or you can play all
+five as a season, in which each day's pay has to fund the next.
 
 It's written in Stet, whose pages are experimental, and it has only been tried in Chromium.
 
@@ -21,10 +22,11 @@ It's written in Stet, whose pages are experimental, and it has only been tried i
 | Aim | Hold and drag in the sky, or use the sliders | Arrows |
 | Toss | Let go, or press the big button | Space |
 | Call off a drag | Slide down to the blankets | Escape |
+| Use a season's broom or screen | Press its button | B or S |
 
-Calling off a drag puts back the aim from before the press. So does an interrupted touch, or the
-window losing the focus. A quick tap in the sky moves the aim, and a toss that's made during a drag
-keeps the dragged one.
+Calling off a drag puts back the aim from before the press. So does an interrupted touch, trying a
+tool, or the window losing the focus. A quick tap in the sky moves the aim, and a toss that's made
+during a drag keeps the dragged one.
 
 A high toss sorts, and a low one moves a pile whole. The mounds show where each mineral is likely to
 land if the wind holds, and the chart shows the wind that's coming. Any pay earns a star, half of the
@@ -97,6 +99,8 @@ browser is killed it can lose its last minute of saves, and an earlier one is th
   the certificate's weights.
 - The load starts on blanket 1. If every grain is lost, the round ends with no assay.
 - While a toss plays out, the page counts its grains as "in the air".
+- A season's finished load stays in view until the player moves on. Space goes as far as the store,
+  but pays no fee unless that button has the focus, so that nobody skips the store by accident.
 
 ## What moonlight hides
 
@@ -142,20 +146,42 @@ The rules are in site/src/rules. These hold for any aim, wind and luck.
   came from, and changes no other record. A rejected blanket changes none.
 - Purity is rounded down. Any pay earns a star, half of the load's gold two, and seven tenths three.
 
-**The saved load**
+**The season**
+- The purse is $500, plus the pay in the season's account, less its fees and tools, at the prices
+  above. It's never below zero.
+- Each day that's begun has one fee, each that's ended has one pay, and no tool is bought twice. No
+  move undoes an entry.
+- A day ends just when its load is sold, rejected or all lost, and its pay is the assayer's, or else
+  nothing. Nothing is tossed before the fee is paid.
+- A season is broke just when a morning's purse is below its fee. At the store, the fee is always
+  taken, and a tool is sold just when it's not owned and would leave the fee.
+- A tool works just when it's owned, it's unused that day, a blanket can be chosen, and its rule
+  takes that blanket and names a grain on it. It moves those grains and no others, to the blanket on
+  the left or to the desert, reports their number, and costs no toss. A refusal changes nothing.
+- All that's proved of the gravel and the assay holds in a season too.
+- No season's pay is collected into the fortune. Only a finished season is recorded as the best, and
+  recording one keeps the higher purse.
+
+**What's saved**
 - What's written for a half-sorted load, even with a toss in the air, reads back with the same
-  digging, tosses and aim, and with every grain as it was, where it lay or was headed. The chosen
-  blanket is the one that's offered.
-- What's written for any other load, whether untouched, assayed or all lost, reads back as a fresh
-  one at its digging, with the opening aim.
+  digging, tosses, aim and spent tools, and with every grain as it was, where it lay or was headed.
+  The chosen blanket is the one that's offered.
+- What's written for any other single load, whether untouched, assayed or all lost, reads back as a
+  fresh one at its digging, with the opening aim.
+- What's written for a season, at any moment, reads back with the same account. Unless its load was
+  half sorted, it has a fresh one, for the day that's under way or comes next.
+- Any season that opens has only entries that the rules allowed in that order, with no pay above its
+  load's worth, and no spent tool that it doesn't own.
 - No saved text, however damaged, opens with a verdict, with a toss in the air, or with eight tosses
   for anything but a fresh load. All else that's proved here holds for whatever it opens with.
-- Only starting a load, tossing, selling and the sound's switch save anything. The first two write
-  nothing but the saved load.
+- Only starting a load or a season, buying, paying a fee, tossing, using a tool, selling and the
+  sound's switch save anything. Apart from the last two and the recording of a best season, they
+  write nothing but the saved load and its season.
 
 **Moonlight Wash**
 - Turning any gold into pyrite where it lies, or pyrite into gold, changes nothing that the cards,
   the ledger and the advice are given. Nor does it change which blanket is offered next.
+- Nor does it change whether a tool works, why it's refused, or which grains it moves and where.
 - The grains that are drawn and heard have all of its pyrite as gold. Otherwise each has its true
   place, size and mineral. The forecast isn't covered.
 - A blanket's real grains come out only with its verdict. The compiler keeps the real round and
@@ -163,7 +189,7 @@ The rules are in site/src/rules. These hold for any aim, wind and luck.
 
 **Where the proofs stop.** They cover the values that rules/ hands to the page, and not what the page
 draws or says with them. Nor do they cover game.stet passing on the player's blanket and aim,
-taking up the blanket that's offered, saving just what was collected, or saving the load at each
+taking up the blanket that's offered, saving just what was collected or recorded, or saving at each
 move. They say nothing of a call that panics.
 
 ## What's only tested
@@ -185,13 +211,18 @@ move. They say nothing of a call that panics.
   has the browser ask. That a damaged load is dropped for Greenhorn Flat.
 - That the page saves pay at three of the diggings, saves none for a rejected blanket, and keeps
   what another tab has saved.
+- Which digging each day of a season is at, the store, the lines of the account, the list's warning,
+  and what the advice and the picture show after a tool's use. A season is also compared with a plain
+  model, with moves tried out of turn.
+- That the page saves and resumes a season, with several tabs or with storage full, and drops a
+  damaged one. That it saves the best season however the fifth day ends, and keeps another tab's.
 - That the page shows no hint of a passing blanket at Moonlight Wash, and draws its pyrite as gold.
 - That the whole game is in view without scrolling at eleven screen sizes, down to 340 by 560
-  upright and 667 by 375 sideways, and so is the assayer's stamp. The rest of a dialog may have to
-  be scrolled. No real phone has been tried.
+  upright and 667 by 375 sideways, and so are the store, the account and the assayer's stamp. The
+  rest of a dialog may have to be scrolled. No real phone has been tried.
 
 A page test that needs a pure blanket digs again until it gets one, so that it doesn't lean on one
-run of luck.
+run of luck. One that needs an exact pay or pile lays the grains out in the save.
 
 ## What's checked as it runs
 
@@ -199,17 +230,24 @@ run of luck.
 - A half-sorted load that's read has a position for each of its digging's grains, from one to eight
   tosses made, an aim within the sliders' range, and gravel on some blanket. A position that's been
   changed by hand isn't noticed.
+- A saved season's entries are played through the rules again. A day's pay only has to be from $0 to
+  its load's worth, so one that's been changed by hand within that range isn't noticed, even to a sum
+  such as $1 that no grains would fetch.
+- A best season that's negative or can't be read counts as none.
 
 ## The code
 
 In site/src, game.stet has the state, grip.stet and keys.stet take the input, picture/ paints the
 canvas, views/ has the markup, and sound.stet makes the sounds. The round in play is a `Dig`
-(rules/dig.stet), and a `Survey` (rules/survey.stet) is what the player is told about it.
+(rules/dig.stet), and a `Survey` (rules/survey.stet) is what the player is told about it. A `Trip`
+(rules/trip.stet) is that dig with its `Season` (rules/season.stet), if it has one, and every move
+goes through it.
 
-rules/bookmark.stet writes and reads the saved load. That has positions and no grains, so a change
-to a digging's load needs a new kind of bookmark, and a test says so.
+rules/bookmark.stet writes and reads the saved load and season. That has positions and no grains, so
+a change to a digging's load needs a new kind of bookmark, and a test says so.
 
 The page uses Stet's look, dialog, shortcuts, tooltips, icons and data_table. It leaves out toasts,
-since advice has to stay in view, and the shortcuts' own help sheet, which would take twelve rows
-for what fits on one line. The load isn't kept in a `storage.slot`, since that's the same in every
-tab.
+since advice has to stay in view, and the shortcuts' own help sheet, which would take fourteen rows
+for what fits on two lines. The store and the account aren't dialogs, since the purse and the list of
+diggings have to stay within reach. The load and its season aren't kept in a `storage.slot`, since
+that's the same in every tab.
