@@ -14,6 +14,12 @@ It's written in Stet, whose pages are experimental, and it has only been tried i
     stet prove
     stet test           # needs Chromium
 
+## An open question
+
+Should Moonlight Wash have a warning of its own? It has none for now. "At risk" says that a blanket
+would pass, and the advice gives its worth, both of which moonlight has to hide. One that went by
+the glitter would mark blankets that aren't at risk, so it would need other words.
+
 ## How to play
 
 | To | Pointer or finger | Keys |
@@ -35,6 +41,21 @@ load's gold earns two, and seven tenths earns three.
 Nobody may sell before the eighth toss. A spare one can be spent on waste, and if there's none left,
 the blanket that's for sale has to be tossed. From the assay until the next load, the advice gives
 the certificate's blanket, purity and verdict.
+
+## The warning
+
+A blanket's likely purity is gold's share of the weight of what lies on it, together with the part of
+the mounds that's over it. It's **at risk** when the assayer would pay for it now, but its likely
+purity is below the posted one. The chosen blanket never is.
+
+- Its card says "At risk" instead of "Passes", and keeps its figures.
+- The advice names the one at risk that would fetch the most, or the lowest number on a tie, and its
+  pay. That replaces the usual advice, and comes after a tool's news or before the way to call off a
+  drag.
+- The warning follows the aim, the chosen blanket and the wind, in single loads and seasons alike.
+  It shows only while a toss can be aimed, and never at Moonlight Wash.
+- It never blocks or changes a toss, and saves nothing.
+- Only a blanket that's at risk is marked, and the advice warns only of one whose card is marked.
 
 ## A season
 
@@ -107,7 +128,7 @@ browser is killed it can lose its last minute of saves, and an earlier one is th
 Until the assay, nothing at Moonlight Wash says outright which grains are gold and which are pyrite,
 what any blanket or the desert's share is worth, how pure a blanket is, or that it would pass. That
 goes for the picture, the sounds, the cards, the advice and the blanket that's offered next, and for
-a season's tools and purse.
+a season's tools and purse. So no blanket there is ever marked as at risk.
 
 The player still gets each grain's size and true flight, the forecast with gold and pyrite as one
 mound, and the whole load's worth. A card gives its count, its glitter's mean width, and the
