@@ -1,6 +1,6 @@
 // Where a toss would land if the wind held, averaged over every grain's luck.
 import ./diggings { Digging }
-import ./field
+import ./field { Blanket }
 import ./flight { Aim, Luck, WindSpeed, landing }
 import ./grains { Grain, Mineral }
 
@@ -16,6 +16,13 @@ pub fn mounds(sample: [Grain], aim: Aim, wind: WindSpeed, digging: Digging) -> L
     alike = sample.filter(grain => digging.looks_like(grain).mineral == mineral)
     Mound { mineral, weights: scattered(tumbled(alike, aim, wind, digging)) }
   })
+}
+
+// The weight that's expected on a blanket, to the nearest microgram.
+pub fn Mound.weight_on(self, blanket: Blanket) -> Int {
+  first = field.left_edge(blanket) / strip_width
+  @weights[first..first + field.blanket_width / strip_width].sum().round().to_int(low: 0)
+    else panic("a forecast's weight is out of range")
 }
 
 // Both parts of a grain's luck are the sum of two dice, which eleven steps stand in for.
