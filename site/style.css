@@ -7,6 +7,7 @@
   --paper: #f6e9cf;
   --faded: #bfa98e;
   --good: #8fe09a;
+  --caution: #ff8a4c;
   --gold: #ffc933;
   --pyrite: #a9b584;
   --dust: #b9805f;

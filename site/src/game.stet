@@ -7,6 +7,7 @@ import ./rules/diggings { Digging }
 import ./rules/field { Blanket }
 import ./rules/flight { Aim, Luck, opening_aim }
 import ./rules/fortune as fortunes { Fortune }
+import ./rules/risk
 import ./rules/round { tosses_per_load }
 import ./rules/survey as surveys { Survey }
 import ./rules/tools { Outcome, Tool }
@@ -64,6 +65,13 @@ pub live mounds = @dig.mounds(@chosen, @aim, @wind_speed)
 
 pub live phase = @dig.phase()
 pub live can_choose = @phase is :aiming | :choosing
+
+pub live at_risk = if @phase == :aiming {
+  risk.at_risk(@survey.heaps, @chosen, @mounds, @digging.posted)
+} else {
+  []
+}
+
 pub live has_work_to_lose = @has_begun and @phase is not :assayed | :bust
 pub live has_season_to_lose = @season?.is_over() == false
 pub live has_unsaved_work = (@has_work_to_lose or @has_season_to_lose) and @has_save_failed

@@ -11,6 +11,10 @@ pub fn several(count: Size, mineral: Mineral, size: grains.GrainSize) -> List<Gr
   List.filled(count, Grain { mineral, size })
 }
 
+// Each grain of this gold is worth $15, and weighs a little more than one of this pyrite.
+pub fn gold(count: Size) -> List<Grain> { several(count, :gold, 20) }
+pub fn pyrite(count: Size) -> List<Grain> { several(count, :pyrite, 30) }
+
 // Puts the first pile on blanket 1, the next on blanket 2, and the rest of the load in the desert.
 pub fn lay_out(digging: Digging, piles: [List<Grain>]) -> List<Int> {
   var unplaced: List<Grain?> = digging.load().map(grain => some(grain))

@@ -2,12 +2,9 @@ import ./dig { Dig }
 import ./diggings { Digging }
 import ./flight { Aim, Luck, WindSpeed, landing }
 import ./grains { Grain }
-import ./layouts { lay_out, several }
+import ./layouts { gold, lay_out, pyrite, several }
 import ./survey { Survey }
 import ./wind { to_wind_speed }
-
-fn gold(count: Size) -> List<Grain> { several(count, :gold, 20) }
-fn pyrite(count: Size) -> List<Grain> { several(count, :pyrite, 30) }
 
 fn dig_with(digging: Digging, piles: [List<Grain>]) -> Dig {
   Dig.resumed(digging, lay_out(digging, piles), 1) else panic("that's no load")

@@ -43,7 +43,7 @@
 .worth { grid-area: worth; color: var(--gold) }
 .passes .purity { color: var(--good) }
 
-.pass {
+.pass, .risk {
   position: absolute;
   inset: -11px 6px auto auto;
   padding: 2px 7px;
@@ -52,6 +52,8 @@
   color: var(--night);
   font: 700 0.68rem/1.1 var(--font-sans);
 }
+
+.risk { background: var(--caution) }
 
 .makeup { grid-area: makeup; position: relative; display: flex; height: var(--bar-height, 8px) }
 .share-gold { background: var(--gold) }
@@ -89,7 +91,7 @@
   }
   .blanket :is(.count, .worth), .purity small { font-size: min(2.7vw, 0.64rem); line-height: 1.1 }
   .purity { font-size: 0.8rem }
-  .pass { inset: -13px 2px auto auto; padding: 1px 5px; font-size: 0.6rem }
+  .pass, .risk { inset: -13px 2px auto auto; padding: 1px 5px; font-size: 0.6rem }
   .desert { grid-column: 1 / -1; order: 1; flex-direction: row; gap: 0.75rem; font-size: 0.7rem }
 }
 

@@ -40,10 +40,16 @@ view Card(heap: Heap) {
 }
 
 view ByDaylight(tally: Tally) {
+  live is_at_risk = game.at_risk.any(it => it.blanket == tally.blanket)
+
   <strong class="purity">"{tally.purity}% " <small>"pure"</small></strong>
   <Makeup sample={tally.grains}/>
   <span class="worth">"${tally.worth.with_commas()} in gold"</span>
-  if tally.would_pass { <span class="pass">"Passes"</span> }
+  if @is_at_risk {
+    <span class="risk">"At risk"</span>
+  } else if tally.would_pass {
+    <span class="pass">"Passes"</span>
+  }
 }
 
 view ByMoonlight(glitter: Glitter?) {

@@ -5,8 +5,11 @@ import ../rules/assay
 import ../rules/dig { Report }
 import ../rules/diggings
 import ../rules/field { Blanket }
+import ../rules/risk
 import ../rules/tools { Refusal, Tool }
 import ../rules/season as seasons { Season, fee_on }
+
+const drag_advice = "Let go to toss, or slide down to the blankets to call it off."
 
 pub view Coach() {
   <p class="coach" role="status">{advice()}</p>
@@ -57,9 +60,10 @@ fn refusal_of(tool: Tool, blanket: Blanket, why: Refusal) -> Text {
   }
 }
 
-// News of a tool doesn't push out what a sale would bring, or how the day ended.
+// News of a tool doesn't push out a warning, what a sale would bring, or how the day ended.
 fn with_outlook(news: Str) -> Text {
   match game.phase {
+    :aiming if warning() is some(it) => "{news} {it}"
     :aiming | :flying => news
     :choosing => "{news} {sale_outlook()}"
     :assayed => "{news} {camp_advice()}"
@@ -75,7 +79,8 @@ fn summary_of(season: Season) -> Text {
 
 fn camp_advice() -> Text {
   match game.phase {
-    :aiming if grip.is_armed => "Let go to toss, or slide down to the blankets to call it off."
+    :aiming if warning() is some(it) => if grip.is_armed { "{it} {drag_advice}" } else { it }
+    :aiming if grip.is_armed => drag_advice
     :aiming if not game.has_begun => opening_advice()
     :aiming => sorting_advice()
     :flying => "The wind does the washing…"
@@ -83,6 +88,11 @@ fn camp_advice() -> Text {
     :assayed => verdict_of(game.report else panic("an assayed round has a report"))
     :bust => "The desert has taken every grain. Next time, stand farther upwind or toss lower."
   }
+}
+
+fn warning() -> Text? {
+  dearest = try risk.dearest(game.at_risk)
+  "This toss may spoil blanket {dearest.blanket}, which would fetch ${dearest.worth.with_commas()} now."
 }
 
 fn opening_advice() -> Text {
