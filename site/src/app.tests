@@ -1,7 +1,8 @@
 import test_tabs { BoundingBox, BrowserTab, css, wait }
 import ./helpers { aim, dig_at, numbers, open_game, open_with_a_clean_toss, screens, toss }
 import ./rules/diggings { Digging }
-import ./season_helpers { earn, open_on_day_five, open_season }
+import ./rules/layouts { fines, gold_worth }
+import ./season_helpers { advice, dig_up, earn, open_on_day_five, open_season }
 
 with test_tabs
 
@@ -138,6 +139,12 @@ test "the help explains the season and its tools" {
   }
 }
 
+test "the help explains the warning" {
+  tab = open_game()
+  tab.click("How to play")
+  expect tab.has_text(css("dialog"), "“At risk”") and tab.has_text(css("dialog"), "only a guess")
+}
+
 test "with storage full, a toss lands as usual, and the browser asks before a reload loses it" {
   tab = open_game()
   tab.set_storage_full(true)
@@ -257,6 +264,28 @@ test "a season's camp, with both tools, fits the same screens" {
     tab.click(css(".pay"))
     expect_a_steady_fit(tab, camp_parts + [".kit button"], width, height)
     tab.close()
+  }
+}
+
+test "the longest warning fits the same screens, and moves nothing as it comes" {
+  set_time_limit(5m)
+  tab = open_season()
+  tab.click("Buy the broom")
+  dig_up(tab, [fines(:flat).filter(it => it.mineral != :gold), gold_worth(:flat, 1000)], tosses: 1)
+  for key in ["1", "b"] { tab.press(key) }
+  for (width, height) in screens {
+    tab.resize(width, height)
+    aim(tab, 835, 50)
+    (boxes, badge) =
+      (tab.bounding_boxes(css(camp_parts.join(", "))), tab.bounding_box(css(".pass")))
+    aim(tab, 385, 50)
+    expect advice(tab).starts_with("The broom can’t") and advice(tab).ends_with("$1,000 now.")
+    expect (width, height, misplaced(tab, camp_parts, width, height)) == (width, height, [])
+    expect tab.bounding_boxes(css(camp_parts.join(", "))) == boxes
+    expect not tab.overflows_horizontally(css("html, .coach, .blanket"))
+    risk = tab.bounding_box(css(".risk"))
+    expect risk.y == badge.y and risk.height == badge.height
+    expect risk.x >= tab.bounding_box(css(".blanket-2")).x
   }
 }
 

@@ -28,6 +28,10 @@ pub view Help(on.close) {
         " They show where each mineral is likely to land if the wind holds. A rising wind carries it all farther."
       </li>
       <li>
+        <strong>"Mind the warning."</strong>
+        " Except by moonlight, a card says “At risk” if its blanket passes now, but the toss that you’re aiming is likely to leave it below the posted purity. It’s only a guess, since gusts and luck still decide."
+      </li>
+      <li>
         <strong>"Don’t be too fussy."</strong>
         " Extra purity earns nothing. The gold in a card’s bar only has to reach the white mark."
       </li>
