@@ -167,6 +167,17 @@ The rules are in site/src/rules. These hold for any aim, wind and luck.
   came from, and changes no other record. A rejected blanket changes none.
 - Purity is rounded down. Any pay earns a star, half of the load's gold two, and seven tenths three.
 
+**The warning**
+- By day, given the cards' tallies and the mounds, a blanket is found at risk just when it passes,
+  isn't the chosen one, and would be below the posted purity with its part of the mounds. Working
+  out that part is only tested.
+- Once the grains are down, the assayer would pay for any that's found at risk, and just the sum
+  that's given for it.
+- A blanket that's pure enough isn't put at risk by a toss that's forecast to land only gold on it,
+  or nothing.
+- The one that's picked for the advice is one of those at risk. No other of them would fetch more,
+  or as much with a lower number. One is picked if any is at risk.
+
 **The season**
 - The purse is $500, plus the pay in the season's account, less its fees and tools, at the prices
   above. It's never below zero.
@@ -203,15 +214,16 @@ The rules are in site/src/rules. These hold for any aim, wind and luck.
 - Turning any gold into pyrite where it lies, or pyrite into gold, changes nothing that the cards,
   the ledger and the advice are given. Nor does it change which blanket is offered next.
 - Nor does it change whether a tool works, why it's refused, or which grains it moves and where.
+- No blanket is ever found at risk, whatever the mounds.
 - The grains that are drawn and heard have all of its pyrite as gold. Otherwise each has its true
   place, size and mineral. The forecast isn't covered.
 - A blanket's real grains come out only with its verdict. The compiler keeps the real round and
   load inside rules/.
 
 **Where the proofs stop.** They cover the values that rules/ hands to the page, and not what the page
-draws or says with them. Nor do they cover game.stet passing on the player's blanket and aim,
-taking up the blanket that's offered, saving just what was collected or recorded, or saving at each
-move. They say nothing of a call that panics.
+draws or says with them. Nor do they cover game.stet passing on the player's blanket and aim, giving
+the warning the right mounds, taking up the blanket that's offered, saving just what was collected or
+recorded, or saving at each move. They say nothing of a call that panics.
 
 ## What's only tested
 
@@ -219,10 +231,15 @@ move. They say nothing of a call that panics.
   compared with worked examples.
 - What's in each load, the wind, the shape and time of each arc, and that each toss has fresh luck.
 - That the fortune is the sum of the five records.
-- Which of the loaded blankets is offered for a toss, which one the advice names, and what the lost
-  gold is worth.
+- Which of the loaded blankets is offered for a toss, which one the usual advice names, and what the
+  lost gold is worth.
 - The forecast, which is compared with the average of real tosses. By moonlight it has no mound for
   pyrite, and weighs pyrite as gold.
+- How much of the mounds is over a blanket. For one small shovelful at many aims, the warning is
+  compared with every roll of the grains' luck, and agrees unless the likely purity is within 3
+  points of the posted one. The mounds leave out the very rarest luck.
+- What the cards and the advice say of the warning, that it follows the aim, the choice and the wind,
+  that it shows only while a toss can be aimed, and that it doesn't hold up a toss.
 - That each digging can be won with three stars, for one run of luck in a steady wind.
 - The page itself: its figures, samples of the canvas's pixels, dragging, touch and keys. The tests
   run the code for the sounds, and check that each toss and verdict has a speaker, but nobody has
@@ -262,7 +279,7 @@ In site/src, game.stet has the state, grip.stet and keys.stet take the input, pi
 canvas, views/ has the markup, and sound.stet makes the sounds. The round in play is a `Dig`
 (rules/dig.stet), and a `Survey` (rules/survey.stet) is what the player is told about it. A `Trip`
 (rules/trip.stet) is that dig with its `Season` (rules/season.stet), if it has one, and every move
-goes through it.
+goes through it. rules/risk.stet works out the warning from the survey and the mounds.
 
 rules/bookmark.stet writes and reads the saved load and season. That has positions and no grains, so
 a change to a digging's load needs a new kind of bookmark, and a test says so.
