@@ -138,10 +138,11 @@ tells a practiced player a lot, since reading the flight is the skill there.
 
 ## What's proved
 
-The rules are in site/src/rules. These hold for any aim, wind and luck.
+These hold for any aim, wind and luck. They're about the rules, in site/src/rules, and not about what
+the page draws or says with them.
 
 **The gravel**
-- The round in play has the load and the posted purity of the digging that's named.
+- Each load has the gravel and the posted purity of the digging that's named.
 - Every grain keeps its mineral and its size.
 - The counts on the six blankets and in the desert add up to the starting load. So do the counts of
   each mineral and size.
@@ -150,33 +151,34 @@ The rules are in site/src/rules. These hold for any aim, wind and luck.
 - A toss moves each grain on its blanket to its landing point, and no other grain. It's refused, at
   no cost, just when that blanket is empty, eight tosses have been made, or one is still in the air.
 - Each thrown grain's arc is aimed at its landing point, and a toss ends just when the last is down.
-- With the same luck, a grain that's at least as large and as dense as another drifts no farther,
-  and pyrite lands exactly where gold does if it's 3.8 times as wide.
+- In the same toss and with the same luck, a grain that's at least as large and as dense as another
+  drifts no farther, and pyrite lands exactly where gold does if it's 3.8 times as wide.
 - The blanket that's offered next is never empty, and one is offered if any has gravel.
 - If any blanket looks pure enough, so does the one that's offered for the assay. By day, no other
   would fetch more.
 
 **The pay**
-- One blanket can be assayed, once, and only after the eighth toss has landed. A round is bust just
+- One blanket can be assayed, once, and only after the eighth toss has landed. A load is bust just
   when every grain is lost before the assay.
 - The assayer rejects a blanket just when it's empty or below the posted purity, and otherwise pays
   a dollar for each whole 10 mg of its gold. A blanket with no gold is never paid for, and one of
   pure gold is never rejected.
-- By day, once the grains are down, the tally behind a card promises just what the assayer would do.
-- Collecting a round's pay keeps the better of it and the old record at the digging that the load
-  came from, and changes no other record. A rejected blanket changes none.
+- By day, once the grains are down, a blanket is said to pass just when the assayer would pay for
+  it, and its worth is what would be paid.
+- A single load's pay becomes the record at its digging if it beats the old one. No other record
+  changes, and a rejected blanket changes none.
 - Purity is rounded down. Any pay earns a star, half of the load's gold two, and seven tenths three.
 
 **The warning**
-- By day, given the cards' tallies and the mounds, a blanket is found at risk just when it passes,
-  isn't the chosen one, and would be below the posted purity with its part of the mounds. Working
-  out that part is only tested.
-- Once the grains are down, the assayer would pay for any that's found at risk, and just the sum
-  that's given for it.
-- A blanket that's pure enough isn't put at risk by a toss that's forecast to land only gold on it,
-  or nothing.
-- The one that's picked for the advice is one of those at risk. No other of them would fetch more,
-  or as much with a lower number. One is picked if any is at risk.
+- By day, a blanket is at risk just when it passes now, isn't the chosen one, and would fall below
+  the posted purity if the gravel that's forecast for it were added.
+- A toss that's forecast to land only gold on a blanket, or nothing, never puts it at risk.
+- Once the grains are down, the assayer would pay just the sum that the warning gives.
+- If any blanket is at risk, the one that's named is the one of them that would fetch the most, or
+  the lowest number on a tie.
+
+The forecast itself is only tested, and is a guess. A real toss can spoil a blanket that wasn't
+marked, most often in the gusts of Widow's Pass.
 
 **The season**
 - The purse is $500, plus the pay in the season's account, less its fees and tools, at the prices
@@ -185,45 +187,52 @@ The rules are in site/src/rules. These hold for any aim, wind and luck.
   move undoes an entry.
 - A day ends just when its load is sold, rejected or all lost, and its pay is the assayer's, or else
   nothing. Nothing is tossed before the fee is paid.
-- A season is broke just when a morning's purse is below its fee. At the store, the fee is always
-  taken, and a tool is sold just when it's not owned and would leave the fee.
-- A tool works just when it's owned, it's unused that day, a blanket can be chosen, and its rule
-  takes that blanket and names a grain on it. It moves those grains and no others, to the blanket on
-  the left or to the desert, reports their number, and costs no toss. A refusal changes nothing.
+- A season is broke just when a morning's purse is below its fee. Otherwise the fee can be paid,
+  and a tool is sold just when it's not owned and would leave enough for the fee.
+- A tool that's owned works once a day, whenever a blanket can be chosen, unless the table above
+  refuses that blanket or nothing would move. A refusal changes nothing.
+- A tool moves just the grains that the table says, to where it says. It reports their number, and
+  costs no toss.
 - All that's proved of the gravel and the assay holds in a season too.
 - No season's pay is collected into the fortune. Only a finished season is recorded as the best, and
   recording one keeps the higher purse.
 
 **What's saved**
-- What's written for a half-sorted load, even with a toss in the air, reads back with the same
-  digging, tosses, aim and spent tools, and with every grain as it was, where it lay or was headed.
-  The chosen blanket is the one that's offered.
-- What's written for any other single load, whether untouched, assayed or all lost, reads back as a
-  fresh one at its digging, with the opening aim.
-- What's written for a season, at any moment, reads back with the same account. Unless its load was
-  half sorted, it has a fresh one, for the day that's under way or comes next.
-- Any season that opens has only entries that the rules allowed in that order, with no pay above its
-  load's worth, and no spent tool that it doesn't own.
-- No saved text, however damaged, opens with a verdict, with a toss in the air, or with eight tosses
-  for anything but a fresh load. All else that's proved here holds for whatever it opens with.
+- The save of a half-sorted load, even with a toss in the air, opens with the same digging, tosses,
+  aim and spent tools, and with every grain as it was, where it lay or was headed. The chosen blanket
+  is the one that's offered.
+- The save of any other single load, whether untouched, assayed or all lost, opens as a fresh one at
+  its digging, with the opening aim.
+- The save of a season opens with the same account. Unless its load was half sorted, it has a fresh
+  one, for the day that's under way or comes next.
+- No save, however damaged, opens with a verdict, with a toss in the air, or with eight tosses for
+  anything but a fresh load.
+- Nor does any open with an account that breaks the season's rules, a day's pay above its load's
+  worth, or a spent tool that isn't owned.
 - Only starting a load or a season, buying, paying a fee, tossing, using a tool, selling and the
-  sound's switch save anything. Apart from the last two and the recording of a best season, they
-  write nothing but the saved load and its season.
+  sound's switch save anything.
+- Only a sale, a finished season and the sound's switch can save more than the load and its season.
+
+Nothing proves that the save which opens is the latest, or is honest. Another tab or a killed browser
+can bring back a toss or a day, and a pay or a grain's place can be changed by hand.
 
 **Moonlight Wash**
-- Turning any gold into pyrite where it lies, or pyrite into gold, changes nothing that the cards,
-  the ledger and the advice are given. Nor does it change which blanket is offered next.
+- Until the assay, turning any gold into pyrite where it lies, or pyrite into gold, changes no
+  figure for the cards, the ledger or the advice. Nor does it change which blanket is offered next.
 - Nor does it change whether a tool works, why it's refused, or which grains it moves and where.
-- No blanket is ever found at risk, whatever the mounds.
-- The grains that are drawn and heard have all of its pyrite as gold. Otherwise each has its true
-  place, size and mineral. The forecast isn't covered.
+- No blanket is ever at risk, whatever the forecast.
+- The picture and the sounds are told that every grain of pyrite is gold. Otherwise they get each
+  grain's true place, size and mineral. That the forecast hides pyrite too is only tested.
 - A blanket's real grains come out only with its verdict. The compiler keeps the real round and
   load inside rules/.
 
-**Where the proofs stop.** They cover the values that rules/ hands to the page, and not what the page
-draws or says with them. Nor do they cover game.stet passing on the player's blanket and aim, giving
-the warning the right mounds, taking up the blanket that's offered, saving just what was collected or
-recorded, or saving at each move. They say nothing of a call that panics.
+**Where the proofs stop**
+- They take a load's worth as given. The stars and the limit on a saved day's pay both go by it, and
+  working it out is only tested.
+- They don't cover game.stet, which joins the page to the rules. It passes on the player's blanket
+  and aim, gives the warning its forecast and posted purity, and takes up the blanket that's offered.
+  It also has to save at each move, and to save the right records.
+- They say nothing of a call that panics.
 
 ## What's only tested
 
@@ -237,7 +246,8 @@ recorded, or saving at each move. They say nothing of a call that panics.
   pyrite, and weighs pyrite as gold.
 - How much of the mounds is over a blanket. For one small shovelful at many aims, the warning is
   compared with every roll of the grains' luck, and agrees unless the likely purity is within 3
-  points of the posted one. The mounds leave out the very rarest luck.
+  points of the posted one. The mounds leave out the very rarest luck, so a large toss near a small
+  blanket can be out by more. A review found one that was unmarked at 5 points below.
 - What the cards and the advice say of the warning, that it follows the aim, the choice and the wind,
   that it shows only while a toss can be aimed, and that it doesn't hold up a toss.
 - That each digging can be won with three stars, for one run of luck in a steady wind.
