@@ -37,3 +37,46 @@ None of these breaks a rule in README.md, but each can cost a player.
 7. **Should a doubled Enter on "Stay here" make a move?** Closing the list puts the focus on the big
    button. The second press spent a toss, and after the eighth it sold the chosen blanket and ended
    the season's day.
+
+## 2027-01-08, at f702318
+
+**Two bugs found.**
+
+Tried in Chromium, where the last review didn't look: the Back button, hidden and frozen tabs, a
+restart of the graphics process, saves from two earlier builds, and damaged records. Also keys with
+modifiers and with the focus in each kind of control, pinching, turning a phone during a drag, and
+double taps on the assay button at 15 sizes. Also some 200 screen sizes, large text, high contrast,
+eight loads in a row for leaks, and the speed of aiming, which is as it was before the warning.
+
+### Bugs
+
+1. **In one tab, Back gives back tosses and days, and can lose a season.** To "leave and return"
+   below, go to another site in the same tab, and then open the game again by its address or a link.
+   No save was edited, and it happens with both `stet run` and the built site.
+
+   | Input | Right answer | What it did |
+   |-|-|-|
+   | Toss once. Leave and return, and toss three times. Press Back twice. | 4 tosses left | 7 left, with the grains as they were after the first toss |
+   | Start a season, and pay day 1's fee. Leave and return, and bust on days 1 and 2. Press Back twice. | The account, broke on day 3 | Day 1, with $400 and 8 tosses. That outlasts a toss and a reload. |
+   | Open the game for the first time. Leave and return, start a season, and pay day 2's fee. Press Back twice. | Day 2 of the season | A fresh single load, and no warning in the list of diggings. After one toss, the saved season is gone for good. |
+
+   README.md says that "Coming back never gives a toss back", and that it "never repeats or undoes a
+   payment, a day or a tool's use". It excepts another tab and a killed browser, and this is neither.
+   The harm is that of the last review's questions 1 and 2, but it needs no second tab.
+
+2. **The blankets vanish if the browser's graphics restart.** Open the game with an accelerated
+   canvas, and end the GPU process. I did that with the DevTools call `Browser.crashGpuProcess`, in
+   Chromium with `--enable-gpu --ignore-gpu-blocklist --use-angle=swiftshader
+   --enable-unsafe-swiftshader --enable-gpu-rasterization`. The browser restores both canvases, so the
+   whole picture should come back, as the player aims by the row of blankets. The prospector, the
+   mounds and the grains did, but the six blankets, the sky and the desert stayed blank, even after a
+   toss. Resizing the window brought them back. No work is lost.
+
+### For the owner to decide
+
+1. **Should a pinch in the sky spend a toss?** On a fresh load at 390 by 844, put two fingers in the
+   sky, spread them for half a second as if to zoom in, and let go. Nothing zooms, and the blanket is
+   tossed from wherever the first finger ended. With that finger moving right, all 550 grains were
+   lost. In a season, that would end the day.
+2. **Should the cards allow for large text?** With the browser's font at 24 px and a window of 1366
+   by 768, a card's name runs into its count. Blanket 1 with 7 grains reads "Blanket 17 grains".
