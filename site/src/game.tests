@@ -1,13 +1,9 @@
 // Leaving the page, and coming back to it.
 import json
 import test_tabs { BrowserTab, css, wait }
-import ./helpers { aim_of, dig_at, numbers, open_game, play_eight_tosses }
+import ./helpers { aim_of, dig_at, numbers, open_game, play_eight_tosses, reading_of }
 
 with test_tabs
-
-fn reading_of(tab: BrowserTab) -> List<Text> {
-  tab.texts(css("header dd, .coach, .cards, .tosses, .go, .ledger")) + [aim_of(tab)]
-}
 
 fn expect_a_fresh_load(tab: BrowserTab, title: Str, grains: Int) {
   expect tab.texts(css("header dd"))[0] == title and tab.is_visible("8 tosses left")
