@@ -12,7 +12,7 @@ It's written in Stet, whose pages are experimental, and it has only been tried i
 
     stet run --watch    # serves the page, and prints its address
     stet prove
-    stet test           # needs Chromium
+    stet test --scripts # needs Chromium and Python
 
 ## An open question
 
@@ -91,10 +91,13 @@ at $500. The days' fees are $100, $400, $900, $1,300 and $1,800.
   once it's thrown, so whoever leaves while it's in the air finds it landed.
 - After a sale, a rejection or a bust, the page opens on a fresh load at the same digging. Starting
   a load replaces the saved one, even before its first toss.
-- Each tab goes on with its own load. The one that last tossed, sold or started a load decides what's
-  resumed. Merely opening the page saves nothing.
+- Once another tab or a later visit has saved, an older page takes that game up as a reload would,
+  by the time it's shown or used. It drops any drag, and a press that was meant for the older game
+  does nothing more. Neither that nor merely opening the page saves anything.
+- Until someone else saves, a page stays as it is, even if its own save failed.
 - The browser asks before leaving only when a half-sorted load couldn't be saved. Play goes on. The
-  save before it is erased, since resuming that would give a toss back.
+  save before it is erased, since resuming that would give a toss back. Any other tab that has that
+  game keeps it, and then asks too.
 - A saved load that can't be read, or that doesn't fit its digging's grains or the eight tosses, is
   dropped for a fresh one at Greenhorn Flat.
 - Only selling a single load's blanket changes the fortune. A damaged fortune is an empty one.
@@ -111,8 +114,15 @@ purchase, fee, toss, use of a tool and day's end.
 - The best season is saved apart, as the fifth day ends. No tab lowers it, and no damaged season
   touches it or the fortune.
 
-All of this rests on the browser's local storage. That outlasts a closed tab, but if the whole
-browser is killed it can lose its last minute of saves, and an earlier one is then resumed.
+So while saving works, neither Back nor another tab gives back a toss or a day, and a season is given
+up only from the list of diggings. All of this rests on the browser's local storage, which has limits.
+
+- It outlasts a closed tab, but if the whole browser is killed it can lose its last minute of saves,
+  and an earlier one is then resumed.
+- It has no lock. If two tabs move within a few milliseconds of each other, one move is lost.
+- A move that couldn't be saved is known only to its own tab. Another tab can play on from before
+  it, and the first then takes that up.
+- A page that's still open from an earlier version of the game follows nobody until it's reloaded.
 
 ## Where the spec was silent
 
@@ -212,9 +222,11 @@ marked, most often in the gusts of Widow's Pass.
 - Only starting a load or a season, buying, paying a fee, tossing, using a tool, selling and the
   sound's switch save anything.
 - Only a sale, a finished season and the sound's switch can save more than the load and its season.
+- The compiler lets no move save a load or a season without first checking that nobody else has
+  saved. The check itself, and taking up the newer game, are only tested.
 
-Nothing proves that the save which opens is the latest, or is honest. Another tab or a killed browser
-can bring back a toss or a day, and a pay or a grain's place can be changed by hand.
+Nothing proves that the save which opens is the latest, or is honest. A killed browser can bring back
+a toss or a day, and a pay or a grain's place can be changed by hand.
 
 **Moonlight Wash**
 - Until the assay, turning any gold into pyrite where it lies, or pyrite into gold, changes no
@@ -257,6 +269,8 @@ can bring back a toss or a day, and a pay or a grain's place can be changed by h
 - The aim after each way that a drag can end, and the verdict in the advice.
 - That the page saves and resumes its load, with several tabs open or with storage full, and when it
   has the browser ask. That a damaged load is dropped for Greenhorn Flat.
+- That an older page takes up a newer game in another tab, after Back, and when it's used without
+  having heard of the save.
 - That the page saves pay at three of the diggings, saves none for a rejected blanket, and keeps
   what another tab has saved.
 - Which digging each day of a season is at, the store, the lines of the account, the list's warning,
@@ -285,8 +299,9 @@ run of luck. One that needs an exact pay or pile lays the grains out in the save
 
 ## The code
 
-In site/src, game.stet has the state, grip.stet and keys.stet take the input, picture/ paints the
-canvas, views/ has the markup, and sound.stet makes the sounds. The round in play is a `Dig`
+In site/src, game.stet has the state, saves.stet shares it with other pages, grip.stet and keys.stet
+take the input, picture/ paints the canvas, views/ has the markup, and sound.stet makes the sounds.
+The scripts in test/ drive a whole Chromium, for what a page test can't do. The round in play is a `Dig`
 (rules/dig.stet), and a `Survey` (rules/survey.stet) is what the player is told about it. A `Trip`
 (rules/trip.stet) is that dig with its `Season` (rules/season.stet), if it has one, and every move
 goes through it. rules/risk.stet works out the warning from the survey and the mounds.
@@ -298,4 +313,4 @@ The page uses Stet's look, dialog, shortcuts, tooltips, icons and data_table. It
 since advice has to stay in view, and the shortcuts' own help sheet, which would take fourteen rows
 for what fits on two lines. The store and the account aren't dialogs, since the purse and the list of
 diggings have to stay within reach. The load and its season aren't kept in a `storage.slot`, since
-that's the same in every tab.
+a page has to keep its game when the save is erased.

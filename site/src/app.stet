@@ -4,6 +4,7 @@ import router
 import widgets/tooltips
 import ./game
 import ./keys
+import ./saves
 import ./sound
 import ./views/account { Account }
 import ./views/blankets { Cards, Ledger }
@@ -16,7 +17,8 @@ import ./views/stage { Board, Stage }
 import ./views/store { Store }
 import ./views/territory { Territory }
 
-// Only these moves and the sound's switch save anything. Opening the page doesn't.
+// Only these moves and the sound's switch save anything. Opening the page doesn't, and nor does
+// taking up another page's game.
 claim never uses Storage.set except [
   game.start,
   game.start_season,
@@ -30,7 +32,7 @@ claim never uses Storage.set except [
 
 // Only an assay, a season's end and the sound's switch can save more than the load and its season.
 claim never uses Storage.set except [
-  game.save_load,
+  saves.write,
   game.sell,
   game.record_best_season,
   sound.toggle,
@@ -40,6 +42,12 @@ var shows_territory = false
 var shows_help = false
 
 live sound_label = if sound.is_on { "Turn sound off" } else { "Turn sound on" }
+
+// The list's warning has to be about the newest game.
+fn open_territory() {
+  _ = game.catch_up()
+  @shows_territory = true
+}
 
 // The focus goes back to the game, so that Space tosses and doesn't open the dialog again.
 action close_dialogs() {
@@ -59,7 +67,7 @@ task warn_before_leaving {
 view Page() {
   <main class="dark game" on.keydown={keys.press(event)}>
     <Masthead>
-      <button class="ghost" aria-label="Diggings" on.click={@shows_territory = true}>
+      <button class="ghost" aria-label="Diggings" on.click={open_territory()}>
         <Icon name={icons.map}/>
         <span class="wide-only">"Diggings"</span>
       </button>

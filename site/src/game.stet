@@ -13,12 +13,9 @@ import ./rules/survey as surveys { Survey }
 import ./rules/tools { Outcome, Tool }
 import ./rules/trip as trips { Trip }
 import ./rules/wind
+import ./saves { UpToDate }
 
-const load_key = "load"
-
-// The saved load, with its season if it has one, is read just once, so that each tab goes on with
-// its own.
-var opening = bookmark.resume(Storage.get(:local, load_key))
+var opening = bookmark.resume(saves.text)
 
 var trip = @opening.trip
 pub var chosen: Blanket = @opening.chosen
@@ -27,7 +24,9 @@ pub var aim = @opening.aim
 // The last toss's aim, or else the opening one. A tool's use saves this, and not an aim in the
 // making.
 var aim_to_save = @opening.aim
-var has_save_failed = false
+
+// How many times this page has dropped its game for one that was saved elsewhere.
+pub var games_taken_up = 0
 
 // What came of the player's last request, for the advice to tell.
 pub type Notice = bought(Tool) | not_sold(Tool) | tried(Tool, Blanket, Outcome)
@@ -74,22 +73,48 @@ pub live at_risk = if @phase == :aiming {
 
 pub live has_work_to_lose = @has_begun and @phase is not :assayed | :bust
 pub live has_season_to_lose = @season?.is_over() == false
-pub live has_unsaved_work = (@has_work_to_lose or @has_season_to_lose) and @has_save_failed
+pub live has_unsaved_work = (@has_work_to_lose or @has_season_to_lose) and saves.is_missing
+
+// A page that's frozen, or kept for the Back button, hears of no save until it's shown again.
+task follow_other_pages {
+  loop {
+    await Window.wait_for(["storage", "pageshow", "visibilitychange", "focus"])
+    _ = catch_up()
+  }
+}
+
+// Takes up whatever another page has saved, as a reload would, and then gives none. Each move
+// begins with this and stops there, since the player meant it for the older game.
+pub fn catch_up() -> UpToDate? {
+  if saves.look() is some(up_to_date) { return up_to_date }
+  saves.read_again()
+  newer = bookmark.resume(saves.text)
+  @trip = newer.trip
+  @chosen = newer.chosen
+  @aim = newer.aim
+  @aim_to_save = newer.aim
+  @notice = none
+  @games_taken_up += 1
+  none
+}
 
 pub fn start(place: Digging) {
+  up_to_date = catch_up() else return
   @trip = Trip.single(place)
   face_a_new_load()
-  save_load()
+  save_load(up_to_date)
 }
 
 pub fn start_season() {
+  up_to_date = catch_up() else return
   @trip = Trip.new_season()
   face_a_new_load()
-  save_load()
+  save_load(up_to_date)
 }
 
 // The day's end has been saved already, as what this leads to.
 fn move_on() {
+  if catch_up() is none { return }
   @trip.move_on()
   face_a_new_load()
 }
@@ -102,18 +127,21 @@ fn face_a_new_load() {
 }
 
 pub fn buy(tool: Tool) {
+  up_to_date = catch_up() else return
   is_sold = @trip.buy(tool)
   @notice = if is_sold { :bought(tool) } else { :not_sold(tool) }
-  if is_sold { save_load() }
+  if is_sold { save_load(up_to_date) }
 }
 
 pub fn pay_fee() {
+  up_to_date = catch_up() else return
   if not @trip.pay_fee() { return }
   @notice = none
-  save_load()
+  save_load(up_to_date)
 }
 
 pub fn choose(blanket: Blanket) {
+  if catch_up() is none { return }
   if not @can_choose or @survey.heaps[blanket - 1].count == 0 { return }
   @chosen = blanket
   @notice = none
@@ -125,7 +153,7 @@ fn take_up_the_offer() {
 }
 
 pub fn take_aim(stand: Int, height: Int) {
-  if @phase != :aiming { return }
+  if catch_up() is none or @phase != :aiming { return }
   @aim = Aim {
     stand: stand.clamp(flight.min_stand, flight.max_stand),
     height: height.clamp(flight.min_height, flight.max_height),
@@ -133,37 +161,40 @@ pub fn take_aim(stand: Int, height: Int) {
 }
 
 pub fn toss() {
+  up_to_date = catch_up() else return
   if @phase != :aiming { return }
   var rng = random.new(Random.below(1_000_000_000))
   lucks = List.filled_by(@load_size, _ => Luck.draw(edit rng))
   if not @trip.toss(@chosen, @aim, @time, lucks) { return }
   @aim_to_save = @aim
   @notice = none
-  save_work()
+  save_work(up_to_date)
 }
 
 pub fn use_tool(tool: Tool) {
+  up_to_date = catch_up() else return
   blanket = @chosen
   outcome = @trip.use_tool(tool, blanket)
   if outcome is :moved(_) {
     take_up_the_offer()
-    save_work()
+    save_work(up_to_date)
   }
 
   @notice = :tried(tool, blanket, outcome)
 }
 
 fn sell() {
+  up_to_date = catch_up() else return
   if not @trip.sell(@chosen) { return }
   @notice = none
-  save_work()
+  save_work(up_to_date)
   assayed = @trip
   if assayed.season is none { @saved_fortune.change(it => it.collect(assayed)) }
 }
 
 // Any work on a load may end the last day. The player may then leave before seeing the account.
-fn save_work() {
-  save_load()
+fn save_work(up_to_date: UpToDate) {
+  save_load(up_to_date)
   record_best_season()
 }
 
@@ -172,15 +203,7 @@ fn record_best_season() {
   if ended.standing() == :finished { @saved_best_season.change(it => it.record(ended)) }
 }
 
-fn save_load() {
-  // This is no way to reach the fortune or the best season.
-  claim before Storage.set(_, key, _) { key == "load" }
-
-  @has_save_failed = not Storage.set(:local, load_key, bookmark.write(@trip, @aim_to_save))
-
-  // Resuming the save before this one would give back a toss, a payment or a blanket that's sold.
-  if @has_save_failed { _ = Storage.set(:local, load_key, none) }
-}
+fn save_load(up_to_date: UpToDate) { saves.write(bookmark.write(@trip, @aim_to_save), up_to_date) }
 
 // Does whatever comes next, which is what the big button offers.
 pub fn proceed() {

@@ -1,9 +1,13 @@
 // Leaving the page, and coming back to it.
 import json
 import test_tabs { BrowserTab, css, wait }
-import ./helpers { aim_of, dig_at, numbers, open_game, play_eight_tosses, reading_of }
+import ./helpers { aim_of, dig_at, numbers, open_game, play_eight_tosses }
 
 with test_tabs
+
+fn reading_of(tab: BrowserTab) -> List<Text> {
+  tab.texts(css("header dd, .coach, .cards, .tosses, .go, .ledger")) + [aim_of(tab)]
+}
 
 fn expect_a_fresh_load(tab: BrowserTab, title: Str, grains: Int) {
   expect tab.texts(css("header dd"))[0] == title and tab.is_visible("8 tosses left")
@@ -83,27 +87,26 @@ test "a new load replaces the saved one before its first toss" {
   expect_a_fresh_load(tab, "Widow’s Pass", 640)
 }
 
-test "two tabs each go on with their own load, and the last to move decides what's resumed" {
+test "two tabs share one load, even while its toss is in the air" {
   set_time_limit(120s)
   (first, second) = (open_game(), open_game())
   expect first.stored_keys(:local).is_empty()
   dig_at(first, :mesa)
-  expect_a_fresh_load(second, "Greenhorn Flat", 550)
+  expect_a_fresh_load(second, "Miser’s Mesa", 680)
 
-  // The first tab's toss is thrown sooner, and lands later.
-  helpers.aim(second, 690, 50)
+  // The first tab's toss would land after the second's.
   first.click("Toss blanket 1")
-  second.click("Toss blanket 1")
+  helpers.aim(second, 690, 50)
+  second.click(css(".go"))
   wait(5s)
   third = open_game()
-  expect reading_of(third) == reading_of(second)
-  expect numbers(first, ".cards .count").sum() == 680 and first.is_visible("7 tosses left")
+  expect reading_of(first) == reading_of(second) and reading_of(third) == reading_of(second)
+  expect numbers(first, ".cards .count").sum() == 680 and first.is_visible("6 tosses left")
 
   helpers.toss(first)
-  expect reading_of(third) == reading_of(second) and second.is_visible("7 tosses left")
   second.close()
   third.reload()
-  expect reading_of(third) == reading_of(first) and third.is_visible("6 tosses left")
+  expect reading_of(third) == reading_of(first) and third.is_visible("5 tosses left")
 }
 
 test "a toss that couldn't be saved isn't given back by the save before it" {

@@ -48,9 +48,9 @@ pub fn call_off() {
 }
 
 // A toss that's made by a key while the pointer is held keeps its aim, and mustn't be followed by a
-// second one.
+// second one. A game that's taken up keeps its aim too.
 task let_go_when_play_moves_on {
-  restart on game.phase
+  restart on game.phase, game.games_taken_up
 
   @grip = none
 }

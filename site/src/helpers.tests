@@ -27,12 +27,6 @@ pub fn aim(tab: BrowserTab, stand: Int, height: Int) {
 
 pub fn aim_of(tab: BrowserTab) -> Text { "{tab.value("Where to stand")}, {tab.value("How high")}" }
 
-// All that the page says of the game, whether in the camp, the store or the account.
-pub fn reading_of(tab: BrowserTab) -> List<Text> {
-  aims = if tab.count(css(".controls")) == 0 { "" } else { aim_of(tab) }
-  tab.texts(css("header dd, .coach, .cards, .tosses, .go, .ledger, #board")) + [aims]
-}
-
 // Tosses the chosen blanket, and waits for it to land.
 pub fn toss(tab: BrowserTab) {
   tab.click(css(".go"))

@@ -44,21 +44,18 @@ test "a damaged season is dropped for a single load, and the fortune and best se
   expect best_season(tab) == ["Best season $4,350"]
 }
 
-test "two tabs each go on with their own season, and the last to save decides the whole of it" {
+test "two tabs share one season, with every purchase, fee and toss of both" {
   first = open_season()
   second = open_game()
   first.click("Buy the broom")
-  second.click("Pay $100 and dig")
-  second.press("space")
 
-  // A refusal saves nothing.
-  first.click("Buy the screen")
+  // A refusal saves nothing, so the other tab has nothing to take up.
+  second.click("Buy the screen")
+  expect first.is_visible("The broom is yours for the season.")
+  second.click("Pay $100 and dig")
+  first.press("space")
   third = open_game()
-  expect [first, second, third].map(purse) == [350, 400, 400] and third.is_visible("7 tosses left")
-  first.click("Pay $100 and dig")
-  wait(6s)
-  third.reload()
-  expect [first, second, third].map(purse) == [250, 400, 250] and third.is_visible("8 tosses left")
+  for tab in [first, second, third] { expect purse(tab) == 250 and tab.is_visible("7 tosses left") }
 }
 
 test "a purchase that couldn't be saved stands, has the browser ask, and isn't undone by an older save" {

@@ -1,10 +1,16 @@
 // A page whose game has been saved over by another tab, or by a later visit.
 import random
 import test_tabs { BrowserTab, css, open_tab, wait }
-import ./helpers { action, aim, aim_of, dig_at, open_game, reading_of, toss }
-import ./season_helpers { masthead, open_season, start_season, throw_it_all_away }
+import ./helpers { action, aim, aim_of, dig_at, open_game, toss }
+import ./season_helpers { masthead, open_season, purse, start_season, throw_it_all_away }
 
 with test_tabs
+
+// This leaves out the advice and the cards' marks, since each page has its own wind.
+fn game_of(tab: BrowserTab) -> List<Text> {
+  aims = if tab.count(css(".controls")) == 0 { "" } else { aim_of(tab) }
+  tab.texts(css("header dd, .count, .purity, .worth, .tosses, .go, .used, #board")) + [aims]
+}
 
 fn bust_and_move_on(tab: BrowserTab) {
   throw_it_all_away(tab)
@@ -32,7 +38,7 @@ test "a tab stays as it is while another only looks, and takes up what that one 
   expect first.is_visible("8 tosses left") and first.stored(:local, "load") == saved
 
   toss(first)
-  expect second.is_visible("7 tosses left") and reading_of(second) == reading_of(first)
+  expect second.is_visible("7 tosses left") and game_of(second) == game_of(first)
 }
 
 test "a season that goes broke in one tab can't be played on in another" {
@@ -54,7 +60,73 @@ test "a season that goes broke in one tab can't be played on in another" {
   }
 }
 
-type Move = start_a_load | start_a_season | buy | go_on | bust
+test "a tab that was frozen takes up a newer game as it's shown" {
+  tab = open_game()
+  tab.hide()
+  tab.store(:local, "load", `{"season":[]}`, is_heard: false)
+  tab.show()
+  expect tab.is_visible("Pay $100 and dig")
+}
+
+test "a drag is dropped for a newer game, which keeps its own aim" {
+  is_called_off = each(false, true)
+  (first, second) = (open_game(), open_game())
+  first.point_at(action, 600.0, 200.0)
+  first.pointer_down()
+  aim(second, 300, 200)
+  toss(second)
+  first.point_at(action, 700.0, 150.0)
+  wait(1s)
+  if is_called_off { first.press("escape") }
+  first.pointer_up()
+  expect aim_of(first) == "300, 200" and first.is_visible("7 tosses left")
+}
+
+test "a new load is taken up, even if it's saved in the same words as the last" {
+  (first, second) = (open_game(), open_game())
+  throw_it_all_away(first)
+  wait(6s)
+  saved = first.stored(:local, "load")
+  expect first.is_visible("Dig a new load")
+  dig_at(second, :flat)
+  expect second.stored(:local, "load") == saved and game_of(first) == game_of(second)
+}
+
+test "a save that fails takes the game from neither tab, until one of them saves" {
+  (first, second) = (open_season(), open_game())
+  first.set_storage_full(true)
+  first.click("Buy the broom")
+  for tab in [first, second] {
+    tab.hide()
+    tab.show()
+  }
+
+  expect first.stored(:local, "load") is none and [first, second].map(purse) == [350, 500]
+  first.set_storage_full(false)
+  second.click("Pay $100 and dig")
+  expect [first, second].map(purse) == [400, 400]
+  first.reload()
+  expect first.browser_messages().is_empty()
+}
+
+test "a tab whose save another has erased has the browser ask too" {
+  (first, second) = (open_season(), open_game())
+  first.set_storage_full(true)
+  first.click("Buy the broom")
+  second.reload()
+  expect second.browser_messages() == ["Leave site?"]
+}
+
+test "a page that slept through a newer save doesn't play on, even if that has been erased" {
+  tab = open_game()
+  toss(tab)
+  tab.store(:local, "load_stamp", "another page's", is_heard: false)
+  tab.store(:local, "load", none, is_heard: false)
+  tab.press("space")
+  expect tab.is_visible("8 tosses left") and tab.stored(:local, "load") is none
+}
+
+type Move = start_a_load | start_a_season | buy | go_on | toss_away
 
 // A move that doesn't suit the moment is left out.
 fn make(tab: BrowserTab, move: Move) {
@@ -65,14 +137,15 @@ fn make(tab: BrowserTab, move: Move) {
     :buy => if tab.is_visible("Buy the broom") { tab.click("Buy the broom") }
     :go_on if can_toss => toss(tab)
     :go_on => tab.click(css(".primary"))
-    :bust => if can_toss { throw_it_all_away(tab) }
+    :toss_away => if can_toss {
+      aim(tab, 1040, 500)
+      toss(tab)
+    }
   }
-
-  while tab.is_visible("In the air…") { wait(500ms) }
 }
 
 test "however two tabs take turns, the one that didn't save shows what a new visit would" {
-  set_time_limit(120s)
+  set_time_limit(5m)
   var rng = random.new(each(1..=3))
   (tabs, visitor) = ([open_game(), open_game()], open_game())
   visitor.hide()
@@ -87,7 +160,7 @@ test "however two tabs take turns, the one that didn't save shows what a new vis
     if saved == before { continue }
     other.show()
     visitor.reload()
-    expect reading_of(other) == reading_of(visitor) and other.stored(:local, "load") == saved
+    expect game_of(other) == game_of(visitor) and other.stored(:local, "load") == saved
   }
 }
 
@@ -104,11 +177,11 @@ fn open_at(situation: Situation) -> BrowserTab {
       tab.reload()
       if situation == :certificate { tab.click(css(".go")) }
     }
-    :bust => make(tab, :bust)
+    :bust => make(tab, :toss_away)
     :list => tab.click("Diggings")
     :store => {}
     :workday => for move in [Move.buy, :go_on, :go_on] { make(tab, move) }
-    :account => for move in [Move.buy, :go_on, :bust, :go_on] { make(tab, move) }
+    :account => for move in [Move.buy, :go_on, :toss_away, :go_on] { make(tab, move) }
   }
 
   tab
@@ -125,6 +198,7 @@ const uses: List<(Situation, Use)> = [
   (:selling, :click(".go")),
   (:certificate, :click("dialog button:first-child")),
   (:bust, :key("space")),
+  (:aiming, :click("[aria-label=Diggings]")),
   (:list, :click(".digging-mesa")),
   (:list, :click(".season button")),
   (:store, :click(".pay")),
@@ -142,16 +216,17 @@ fn newer_game() -> (Text?, List<Text>) {
   for move in [Move.buy, :go_on] { make(tab, move) }
   aim(tab, 400, 380)
   toss(tab)
-  found = (tab.stored(:local, "load"), reading_of(tab))
+  found = (tab.stored(:local, "load"), game_of(tab))
   tab.close()
   found
 }
 
 test "using a page that hasn't heard of a newer game takes that up, and does nothing else" {
   set_time_limit(5m)
-  (saved, reading) = newer_game()
+  (saved, game) = newer_game()
   for (situation, use) in uses {
     tab = open_at(situation)
+    fortune = tab.stored(:local, "fortune")
     tab.store(:local, "load", saved, is_heard: false)
     match use {
       :click(selector) => tab.click(css(selector))
@@ -164,8 +239,8 @@ test "using a page that hasn't heard of a newer game takes that up, and does not
       }
     }
 
-    expect (situation, use, reading_of(tab)) == (situation, use, reading)
-    expect tab.stored(:local, "load") == saved and tab.stored(:local, "fortune") is none
+    expect (situation, use, game_of(tab)) == (situation, use, game)
+    expect tab.stored(:local, "load") == saved and tab.stored(:local, "fortune") == fortune
     tab.store(:local, "load", none)
     tab.close()
   }
