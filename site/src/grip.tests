@@ -1,5 +1,5 @@
 import test_tabs { BrowserTab, css, wait }
-import ./helpers { action, aim, aim_of, open_stage, toss }
+import ./helpers { action, aim, aim_of, open_game, open_stage, toss }
 
 with test_tabs
 
@@ -142,4 +142,44 @@ test "pressing a blanket in the picture chooses it" {
   tab.pointer_down()
   tab.pointer_up()
   expect tab.is_visible("Toss blanket 5")
+}
+
+fn open_on_a_phone() -> (BrowserTab, F64) {
+  tab = open_game()
+  tab.resize(390, 844)
+  wait(500ms)
+  (tab, tab.bounding_box(action).height)
+}
+
+fn expect_just_the_next_drag_to_toss(tab: BrowserTab) {
+  expect aim_of(tab) == "180, 380" and tab.is_visible("8 tosses left")
+  tab.finger_down(action, 60.0, 150.0)
+  wait(1s)
+  tab.finger_up()
+  expect tab.is_visible("7 tosses left")
+}
+
+type Pinch = in_the_sky | dragging_on | from_a_blanket
+
+test "a pinch neither aims nor tosses, and the next drag does" {
+  pinch = each(Pinch.all)
+  (tab, height) = open_on_a_phone()
+  if pinch == :from_a_blanket {
+    tab.finger_down(action, 95.0, height - 30.0)
+  } else {
+    tab.finger_down(action, 220.0, 150.0)
+  }
+
+  tab.finger_down(action, 170.0, 150.0, finger: 2)
+  tab.finger_move(action, 340.0, 120.0)
+  tab.finger_move(action, 100.0, 180.0, finger: 2)
+  wait(500ms)
+  tab.finger_up(finger: 2)
+  if pinch == :dragging_on {
+    tab.finger_move(action, 300.0, 100.0)
+    wait(1s)
+  }
+
+  tab.finger_up()
+  expect_just_the_next_drag_to_toss(tab)
 }
