@@ -34,6 +34,10 @@ Calling off a drag puts back the aim from before the press. So does an interrupt
 tool, or the window losing the focus. A quick tap in the sky moves the aim, and a toss that's made
 during a drag keeps the dragged one.
 
+Two fingers on the picture call off any drag, and nothing is then aimed or tossed by touching it until
+every finger has lifted. A finger that's elsewhere on the page counts once it moves, since half of a
+pinch may miss the picture.
+
 A high toss sorts, and a low one moves a pile whole. The mounds show where each mineral is likely to
 land if the wind holds, and the chart shows the wind that's coming. Any pay earns a star, half of the
 load's gold earns two, and seven tenths earns three.
@@ -267,6 +271,7 @@ a toss or a day, and a pay or a grain's place can be changed by hand.
   run the code for the sounds, and check that each toss and verdict has a speaker, but nobody has
   listened to them.
 - The aim after each way that a drag can end, and the verdict in the advice.
+- That no pinch aims or tosses, for drawn gestures of two and three fingers.
 - That the page saves and resumes its load, with several tabs open or with storage full, and when it
   has the browser ask. That a damaged load is dropped for Greenhorn Flat.
 - That an older page takes up a newer game in another tab, after Back, and when it's used without

@@ -1,4 +1,5 @@
 // Aiming by hand: hold the pointer in the sky, drag it, and let go to toss.
+import ./fingers
 import ./game
 import ./picture/frame { Frame }
 import ./rules/field
@@ -16,7 +17,7 @@ pub live is_armed =
   @grip is some(held) and held.is_in_sky and game.time - held.since > seconds_to_arm
 
 pub fn press(event: PointerEvent) {
-  if event.button != 0 or @grip is not none { return }
+  if event.button != 0 or @grip is not none or fingers.is_pinching { return }
   if not is_in_sky(event) {
     if field.place_at(along_row(event)) is :blanket(blanket) { game.choose(blanket) }
   } else if game.phase == :aiming {

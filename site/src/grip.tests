@@ -104,7 +104,7 @@ test "neither a second finger nor an interrupted touch tosses" {
   tab.finger_down(action, 800.0, 200.0, finger: 2)
   wait(1s)
   tab.finger_up(finger: 2)
-  expect tab.value("Where to stand") == "300"
+  expect aim_of(tab) == "180, 380"
   tab.cancel_touch()
   expect aim_of(tab) == "180, 380" and tab.is_visible("8 tosses left")
   tab.finger_down(action, 350.0, 200.0)
@@ -221,7 +221,7 @@ test "no gesture with several fingers aims or tosses, however they come, move an
 
 test "a pinch with one finger off the picture doesn't toss either" {
   set_time_limit(120s)
-  (other, is_sky_first) = (css(each(".coach", ".blanket-4")), each(false, true))
+  (other, is_sky_first) = (css(each(".coach", ".blanket-1")), each(false, true))
   (tab, _) = open_on_a_phone()
   if is_sky_first { tab.finger_down(action, 220.0, 150.0) }
   tab.finger_down(other, 40.0, 20.0, finger: 2)
