@@ -1,5 +1,5 @@
-import test_tabs { css, wait }
-import ./helpers { action, dig_at, open_game, open_stage, toss }
+import test_tabs { BrowserTab, css, wait }
+import ./helpers { action, dig_at, open_game, open_stage, skip_to_the_sale, toss }
 
 with test_tabs
 
@@ -82,4 +82,38 @@ test "no button in the top bar changes the round, however often its key is press
 
     tab.press("escape")
   }
+}
+
+fn press_twice(tab: BrowserTab, target: Str, key: Str) {
+  tab.press_in(target, key)
+  wait(120ms)
+  tab.press(key)
+  expect tab.count(css("dialog")) == 0
+}
+
+test "a doubled key that closes a dialog spends no toss, and Space tosses a second later" {
+  set_time_limit(120s)
+  key = each("enter", "space")
+  (opener, closer) = each(
+    ("Diggings", "Stay here"),
+    ("Diggings", css(".digging-gulch")),
+    ("How to play", "Back to the shovel"),
+    ("Assay blanket 1", "Dig here again"),
+  )
+  tab = open_game()
+  if closer == "Dig here again" { skip_to_the_sale(tab) }
+  tab.click(opener)
+  press_twice(tab, closer, key)
+  expect tab.is_visible("8 tosses left")
+  wait(1s)
+  tab.press("space")
+  expect tab.is_visible("7 tosses left")
+}
+
+test "a doubled key on Stay here sells nothing" {
+  tab = open_game()
+  skip_to_the_sale(tab)
+  tab.click("Diggings")
+  press_twice(tab, "Stay here", each("enter", "space"))
+  expect tab.is_visible("Assay blanket 1")
 }

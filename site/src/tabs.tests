@@ -1,7 +1,7 @@
 // A page whose game has been saved over by another tab, or by a later visit.
 import random
 import test_tabs { BrowserTab, css, open_tab, wait }
-import ./helpers { action, aim, aim_of, dig_at, open_game, toss }
+import ./helpers { action, aim, aim_of, dig_at, open_game, skip_to_the_sale, toss }
 import ./season_helpers { masthead, open_season, purse, start_season, throw_it_all_away }
 
 with test_tabs
@@ -171,10 +171,7 @@ fn open_at(situation: Situation) -> BrowserTab {
   match situation {
     :aiming => toss(tab)
     :selling | :certificate => {
-      toss(tab)
-      saved = tab.stored(:local, "load") else panic("nothing was saved")
-      tab.store(:local, "load", saved.replace(`"tosses_made":1`, `"tosses_made":8`))
-      tab.reload()
+      skip_to_the_sale(tab)
       if situation == :certificate { tab.click(css(".go")) }
     }
     :bust => make(tab, :toss_away)
