@@ -38,6 +38,9 @@ Two fingers on the picture call off any drag, and nothing is then aimed or tosse
 every finger has lifted. A finger that's elsewhere on the page counts once it moves, since half of a
 pinch may miss the picture.
 
+For half a second after Enter or Space closes a dialog, neither key makes a move, and nor does a press
+that's held from then.
+
 A high toss sorts, and a low one moves a pile whole. The mounds show where each mineral is likely to
 land if the wind holds, and the chart shows the wind that's coming. Any pay earns a star, half of the
 load's gold earns two, and seven tenths earns three.
@@ -272,6 +275,7 @@ a toss or a day, and a pay or a grain's place can be changed by hand.
   listened to them.
 - The aim after each way that a drag can end, and the verdict in the advice.
 - That no pinch aims or tosses, for drawn gestures of two and three fingers.
+- That a doubled key on a dialog makes no move, and that the keys then work again.
 - That the page saves and resumes its load, with several tabs open or with storage full, and when it
   has the browser ask. That a damaged load is dropped for Greenhorn Flat.
 - That an older page takes up a newer game in another tab, after Back, and when it's used without

@@ -2,6 +2,7 @@
 import icons { Icon }
 import router
 import widgets/tooltips
+import ./doubled_keys  // This starts its task.
 import ./game
 import ./keys
 import ./saves
@@ -31,12 +32,7 @@ claim never uses Storage.set except [
 ]
 
 // Only an assay, a season's end and the sound's switch can save more than the load and its season.
-claim never uses Storage.set except [
-  saves.write,
-  game.sell,
-  game.record_best_season,
-  sound.toggle,
-]
+claim never uses Storage.set except [saves.write, game.sell, game.record_best_season, sound.toggle]
 
 var shows_territory = false
 var shows_help = false

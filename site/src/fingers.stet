@@ -2,7 +2,8 @@
 import browser
 import ./grip
 
-// The fingers that are on the picture. Half of a pinch may miss it, so any other counts once it moves.
+// The fingers that are on the picture. Half of a pinch may miss it, so any other counts once it
+// moves.
 var fingers = Set<Int>()
 
 // This lasts from the second finger until the last one lifts.
