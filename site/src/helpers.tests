@@ -15,6 +15,8 @@ pub const screens: List<(Int, Int)> = [
   (932, 430), (768, 1024), (1024, 600),
 ]
 
+pub const unsaved_notice = "This game isn’t being saved."
+
 pub fn dig_at(tab: BrowserTab, digging: Digging) {
   tab.click("Diggings")
   tab.click(css(".digging-{digging.name}"))

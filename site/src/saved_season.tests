@@ -1,7 +1,7 @@
 // A season with several tabs, full storage or a damaged save.
 import json
-import test_tabs { BrowserTab, css, wait }
-import ./helpers { numbers, open_game }
+import test_tabs { BrowserTab, css, role, wait }
+import ./helpers { numbers, open_game, unsaved_notice }
 import ./rules/layouts { gold_worth }
 import ./season_helpers {
   best_season, dig_up, earn, masthead, open_on_day_five, open_season, purse, start_season,
@@ -75,4 +75,22 @@ test "once there's room again, the next move saves the whole season" {
   tab.click("Pay $100 and dig")
   tab.reload()
   expect purse(tab) == 250 and tab.browser_messages().is_empty()
+}
+
+test "a fee that couldn't be saved is said so, until a toss is saved" {
+  tab = open_on_day_five()
+  expect purse(tab) == 3150 and not tab.is_visible(unsaved_notice)
+  tab.set_storage_full(true)
+  tab.click("Pay $1,800 and dig")
+  expect purse(tab) == 1350 and tab.texts(role(:alert)) == [unsaved_notice]
+  tab.hide()
+  tab.show()
+  expect masthead(tab) == "Moonlight Wash | 85% | 5 of 5 | $1,350"
+    and tab.is_visible(unsaved_notice)
+  tab.set_storage_full(false)
+  tab.click("Toss blanket 1")
+  expect not tab.is_visible(unsaved_notice)
+  tab.reload()
+  expect masthead(tab) == "Moonlight Wash | 85% | 5 of 5 | $1,350"
+    and tab.is_visible("7 tosses left")
 }
