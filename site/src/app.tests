@@ -1,5 +1,5 @@
 import test_tabs { BoundingBox, BrowserTab, css, wait }
-import ./helpers { aim, dig_at, numbers, open_game, open_with_a_clean_toss, screens, toss }
+import ./helpers { aim, dig_at, numbers, open_game, open_with_a_clean_toss, screens, toss, unsaved_notice }
 import ./rules/diggings { Digging }
 import ./rules/layouts { fines, gold_worth }
 import ./season_helpers { advice, dig_up, earn, open_on_day_five, open_season }
@@ -190,6 +190,7 @@ test "each way out of a round warns just when there's something to lose" {
   tab.click("Diggings")
   expect tab.count(css("dialog .warning")) == warnings
   tab.click("Stay here")
+  expect tab.is_visible(unsaved_notice) == (is_storage_full and progress.has_something_to_lose)
   tab.reload()
   expect tab.browser_messages().size == if is_storage_full { warnings } else { 0 }
 }

@@ -1,7 +1,7 @@
 // A season with several tabs, full storage or a damaged save.
 import json
 import test_tabs { BrowserTab, css, role, wait }
-import ./helpers { numbers, open_game, unsaved_notice }
+import ./helpers { dig_at, numbers, open_game, unsaved_notice }
 import ./rules/layouts { gold_worth }
 import ./season_helpers {
   best_season, dig_up, earn, masthead, open_on_day_five, open_season, purse, start_season,
@@ -93,4 +93,59 @@ test "a fee that couldn't be saved is said so, until a toss is saved" {
   tab.reload()
   expect masthead(tab) == "Moonlight Wash | 85% | 5 of 5 | $1,350"
     and tab.is_visible("7 tosses left")
+}
+
+table Move   | leaves_a_season_under_way: Bool {
+  start      | true
+  buy        | true
+  pay        | true
+  toss       | true
+  sweep      | true
+  sell       | true
+  bust       | true
+  go_broke   | false
+  finish     | false
+  give_it_up | false
+}
+
+// Plays up to the move, and fills the storage just before it.
+fn fail_to_save(move: Move) -> BrowserTab {
+  tab = if move == :finish { open_on_day_five() } else { open_season() }
+  if move is :sweep | :go_broke { tab.click("Buy the broom") }
+  if move is :sweep | :sell { dig_up(tab, [[], gold_worth(:flat, 700)]) }
+  if move is :toss | :bust | :go_broke | :finish { tab.click(css(".pay")) }
+  tab.set_storage_full(true)
+  match move {
+    :start => start_season(tab)
+    :buy => tab.click("Buy the broom")
+    :pay => tab.click(css(".pay"))
+    :toss | :sell => tab.click(css(".go"))
+    :sweep => tab.press("b")
+    :bust | :go_broke | :finish => throw_it_all_away(tab)
+    :give_it_up => dig_at(tab, :gulch)
+  }
+
+  tab
+}
+
+// A screen reader hears nothing that's behind a dialog.
+fn says_it_is_unsaved(tab: BrowserTab) -> Bool {
+  within = if tab.count(css("dialog")) == 0 { "main" } else { "dialog" }
+  tab.count(css("{within} [role=alert]", text: unsaved_notice)) == 1
+}
+
+test "whichever move fails to save, the page says so just when the browser would ask" {
+  set_time_limit(120s)
+  move = each(Move.all)
+  tab = fail_to_save(move)
+  expect says_it_is_unsaved(tab) == move.leaves_a_season_under_way
+  if move == :sell { tab.press("escape") }
+  for opener in ["Diggings", "How to play"] {
+    tab.click(opener)
+    expect says_it_is_unsaved(tab) == move.leaves_a_season_under_way
+    tab.press("escape")
+  }
+
+  tab.reload()
+  expect tab.browser_messages().size == if move.leaves_a_season_under_way { 1 } else { 0 }
 }

@@ -1,7 +1,7 @@
 // A page whose game has been saved over by another tab, or by a later visit.
 import random
 import test_tabs { BrowserTab, css, open_tab, wait }
-import ./helpers { action, aim, aim_of, dig_at, open_game, skip_to_the_sale, toss }
+import ./helpers { action, aim, aim_of, dig_at, open_game, skip_to_the_sale, toss, unsaved_notice }
 import ./season_helpers { masthead, open_season, purse, start_season, throw_it_all_away }
 
 with test_tabs
@@ -109,10 +109,11 @@ test "a save that fails takes the game from neither tab, until one of them saves
   expect first.browser_messages().is_empty()
 }
 
-test "a tab whose save another has erased has the browser ask too" {
+test "a tab whose save another has erased says so, and has the browser ask too" {
   (first, second) = (open_season(), open_game())
   first.set_storage_full(true)
   first.click("Buy the broom")
+  expect second.is_visible(unsaved_notice)
   second.reload()
   expect second.browser_messages() == ["Leave site?"]
 }
