@@ -105,6 +105,8 @@ at $500. The days' fees are $100, $400, $900, $1,300 and $1,800.
 - The browser asks before leaving only when a half-sorted load couldn't be saved. Play goes on. The
   save before it is erased, since resuming that would give a toss back. Any other tab that has that
   game keeps it, and then asks too.
+- Whenever the browser would ask, the page says "This game isn’t being saved.", under its title and at
+  the top of any dialog. It's an alert for a screen reader, and goes with the next save that works.
 - A saved load that can't be read, or that doesn't fit its digging's grains or the eight tosses, is
   dropped for a fresh one at Greenhorn Flat.
 - Only selling a single load's blanket changes the fortune. A damaged fortune is an empty one.
@@ -277,7 +279,7 @@ a toss or a day, and a pay or a grain's place can be changed by hand.
 - That no pinch aims or tosses, for drawn gestures of two and three fingers.
 - That a doubled key on a dialog makes no move, and that the keys then work again.
 - That the page saves and resumes its load, with several tabs open or with storage full, and when it
-  has the browser ask. That a damaged load is dropped for Greenhorn Flat.
+  has the browser ask and says so. That a damaged load is dropped for Greenhorn Flat.
 - That an older page takes up a newer game in another tab, after Back, and when it's used without
   having heard of the save.
 - That the page saves pay at three of the diggings, saves none for a rejected blanket, and keeps
@@ -289,7 +291,7 @@ a toss or a day, and a pay or a grain's place can be changed by hand.
   damaged one. That it saves the best season however the fifth day ends, and keeps another tab's.
 - That the page shows no hint of a passing blanket at Moonlight Wash, and draws its pyrite as gold.
 - That the whole game is in view without scrolling at eleven screen sizes, down to 340 by 560
-  upright and 667 by 375 sideways, and so are the store, the account and the assayer's stamp. The
+  upright and 667 by 375 sideways, and so are the store, the account, the assayer's stamp and the notice of a failed save. The
   rest of a dialog may have to be scrolled. No real phone has been tried.
 
 A page test that needs a pure blanket digs again until it gets one, so that it doesn't lean on one

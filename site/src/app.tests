@@ -1,5 +1,7 @@
 import test_tabs { BoundingBox, BrowserTab, css, wait }
-import ./helpers { aim, dig_at, numbers, open_game, open_with_a_clean_toss, screens, toss, unsaved_notice }
+import ./helpers {
+  aim, dig_at, numbers, open_game, open_with_a_clean_toss, screens, toss, unsaved_notice,
+}
 import ./rules/diggings { Digging }
 import ./rules/layouts { fines, gold_worth }
 import ./season_helpers { advice, dig_up, earn, open_on_day_five, open_season }
@@ -290,11 +292,38 @@ test "the longest warning fits the same screens, and moves nothing as it comes" 
   }
 }
 
-fn expect_the_board_to_fit(tab: BrowserTab) {
+fn stages_on_each_screen(tab: BrowserTab, parts: [Text]) -> List<BoundingBox> {
+  screens.map(((width, height)) => {
+    tab.resize(width, height)
+    expect (width, height, misplaced(tab, parts, width, height)) == (width, height, [])
+    expect not tab.overflows_horizontally(css("html, header"))
+    tab.bounding_box(css(".stage"))
+  })
+}
+
+test "the notice of a failed save fits the same screens, and doesn't move the picture" {
+  set_time_limit(5m)
+  tab = open_on_day_five()
+  tab.set_storage_full(true)
+  tab.click(css(".pay"))
+  with_notice = stages_on_each_screen(tab, camp_parts + [".kit button", ".unsaved"])
+  tab.set_storage_full(false)
+  toss(tab)
+  expect stages_on_each_screen(tab, camp_parts) == with_notice
+}
+
+test "the store fits with that notice too" {
+  set_time_limit(120s)
+  tab = open_season()
+  tab.set_storage_full(true)
+  tab.click("Buy the broom")
+  expect_the_board_to_fit(tab, top_parts + [".unsaved"])
+}
+
+fn expect_the_board_to_fit(tab: BrowserTab, parts: [Text]) {
   for (width, height) in screens {
     tab.resize(width, height)
-    expect (width, height, misplaced(tab, top_parts + ["#board"], width, height))
-      == (width, height, [])
+    expect (width, height, misplaced(tab, parts + ["#board"], width, height)) == (width, height, [])
     expect not tab.overflows_horizontally(css("html, #board, #board div"))
   }
 }
@@ -302,11 +331,11 @@ fn expect_the_board_to_fit(tab: BrowserTab) {
 test "the store and the longest account fit the same screens" {
   set_time_limit(5m)
   tab = open_season()
-  expect_the_board_to_fit(tab)
+  expect_the_board_to_fit(tab, top_parts)
   earn(tab, [1200])
   for tool in ["screen", "broom"] { tab.click("Buy the {tool}") }
   earn(tab, [1500, 2000, 2500, 3000])
-  expect_the_board_to_fit(tab)
+  expect_the_board_to_fit(tab, top_parts)
 }
 
 test "random clicks and keys break nothing" {

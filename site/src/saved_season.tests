@@ -125,6 +125,8 @@ fn fail_to_save(move: Move) -> BrowserTab {
     :give_it_up => dig_at(tab, :gulch)
   }
 
+  // The browser asks about a load until its last grain is down.
+  while tab.is_visible("In the air…") { wait(500ms) }
   tab
 }
 

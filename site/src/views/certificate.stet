@@ -10,6 +10,7 @@ import ../rules/stars
 import ./blankets { Makeup }
 import ./controls { way_on }
 import ./rating { Stars }
+import ./unsaved { UnsavedNotice }
 
 pub data Finding { mineral: Text, grains: Int, weight: Text }
 pub Finding is fields.Fields
@@ -24,6 +25,7 @@ pub view Certificate(report: Assay, sample: List<Grain>) {
     on.close={@is_open = false}
   >
     <div>
+      <UnsavedNotice/>
       // The focus starts here, so that a key which is still held doesn't press a button.
       <h2 tabindex="-1" autofocus>"Certificate of Assay"</h2>
       <p class="origin">"Blanket {report.blanket}, from {game.digging.title}"</p>

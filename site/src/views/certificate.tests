@@ -1,6 +1,7 @@
 import test_tabs { BrowserTab, css, wait }
 import ../helpers { aim, numbers, open_game, play_eight_tosses, screens, toss }
-import ../season_helpers { open_season, sell_for }
+import ../rules/layouts { gold_worth, several }
+import ../season_helpers { dig_up, open_season }
 
 with test_tabs
 
@@ -117,7 +118,10 @@ test "either verdict is in view without scrolling, on each screen" {
 test "either verdict of a season's day is in view too" {
   set_time_limit(120s)
   tab = open_season()
-  sell_for(tab, each(500, 0))
+  (pay, is_storage_full) = each((500, false), (0, false), (500, true))
+  dig_up(tab, [if pay == 0 { several(1, :dust, 14) } else { gold_worth(:flat, pay) }])
+  tab.set_storage_full(is_storage_full)
+  tab.click("Assay blanket 1")
   wait(2s)
   for (width, height) in screens {
     tab.resize(width, height)

@@ -6,9 +6,11 @@ import ../rules/assay
 import ../rules/season { day_count, fee_on, starting_purse }
 import ../rules/tools { Tool }
 import ./store
+import ./unsaved { UnsavedNotice }
 
 pub view Help(on.close) {
   <dialog.Dialog class="help" aria-label="How to play" on.close={on.close()}>
+    <UnsavedNotice/>
     <h2 tabindex="-1" autofocus>"Let the wind do the washing"</h2>
     <p>
       "You have eight tosses to gather your gold on one blanket. The assayer pays "

@@ -1,6 +1,8 @@
 header { display: grid; grid-template-columns: 1fr auto 1fr; align-items: center; gap: 0.1rem 0.5rem; padding: 0.5rem 1.25rem }
 
-h1 { margin: 0; color: var(--gold); font-size: 1.65rem; white-space: nowrap }
+/* The notice of a failed save takes its room from the padding, so that it never moves the picture. */
+.title { margin-block: -0.5rem }
+h1 { margin: 0; color: var(--gold); font-size: 1.65rem; line-height: 1; white-space: nowrap }
 h1 small { color: var(--paper); font-size: 0.6em; font-style: italic; font-weight: 400 }
 
 dl { display: flex; justify-content: space-between; gap: 3vw; margin: 0 }

@@ -1,10 +1,14 @@
 // The bar along the top: where you are, what's asked and what you've earned.
 import ../game
 import ../rules/season as seasons { day_count }
+import ./unsaved { UnsavedNotice }
 
 pub view Masthead(children: view()) {
   <header>
-    <h1>"Gold " <small>"on the"</small> " Wind"</h1>
+    <div class="title">
+      <h1>"Gold " <small>"on the"</small> " Wind"</h1>
+      <UnsavedNotice/>
+    </div>
     <dl class.in-season={game.season is not none}>
       <div><dt>"Digging"</dt><dd>{game.digging.title}</dd></div>
       <div><dt>"Posted purity"</dt><dd>"{game.digging.posted}%"</dd></div>

@@ -6,9 +6,11 @@ import ../rules/diggings { Digging }
 import ../rules/season { starting_purse }
 import ../rules/stars
 import ./rating { Stars }
+import ./unsaved { UnsavedNotice }
 
 pub view Territory(on.close) {
   <dialog.Dialog class="territory" aria-label="The diggings" on.close={on.close()}>
+    <UnsavedNotice/>
     // The focus starts here, so that a second press of the key doesn't give up the load.
     <h2 tabindex="-1" autofocus>"Where will you dig?"</h2>
     if game.has_season_to_lose {
