@@ -32,9 +32,24 @@ def expect_the_picture_to_come_back(tab):
     assert change < MOST_CHANGE, f"part of the picture has changed by {change} in 255"
 
 
+# The camp.
 with open_game(*ON_A_GPU) as tab:
     tab.toss()
     counts = tab.texts(".cards .count")
     expect_the_picture_to_come_back(tab)
     expect(tab.texts(".cards .count"), counts)
     expect(tab.texts(".tosses"), ["7 tosses left"])
+
+# The store. Each scene has a new browser, since one gives up on a GPU that keeps crashing.
+with open_game(*ON_A_GPU) as tab:
+    tab.start_season()
+    expect_the_picture_to_come_back(tab)
+
+# The account.
+with open_game(*ON_A_GPU) as tab:
+    tab.start_season()
+    for button in [".buy-broom", ".pay"]:
+        tab.click(button)
+    tab.bust_and_move_on()
+    expect(tab.texts("h2"), ["Broke on day 2"])
+    expect_the_picture_to_come_back(tab)
