@@ -289,6 +289,8 @@ a toss or a day, and a pay or a grain's place can be changed by hand.
   model, with moves tried out of turn.
 - That the page saves and resumes a season, with several tabs or with storage full, and drops a
   damaged one. That it saves the best season however the fifth day ends, and keeps another tab's.
+- That the whole picture comes back by itself when the browser's graphics restart, in the camp and
+  behind the store and the account.
 - That the page shows no hint of a passing blanket at Moonlight Wash, and draws its pyrite as gold.
 - That the whole game is in view without scrolling at eleven screen sizes, down to 340 by 560
   upright and 667 by 375 sideways, and so are the store, the account, the assayer's stamp and the notice of a failed save. The

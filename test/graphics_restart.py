@@ -5,31 +5,38 @@ from chromium import expect, open_game
 ON_A_GPU = ["--enable-gpu", "--ignore-gpu-blocklist", "--use-angle=swiftshader",
             "--enable-unsafe-swiftshader", "--enable-gpu-rasterization"]
 
-# The mean red, green, blue and opacity in each cell of a grid over each canvas. It reads a copy,
-# since the browser takes a canvas off the GPU if that's read often.
-LOOK = """[...document.querySelectorAll('canvas')].flatMap(canvas => {
-  const pen = new OffscreenCanvas(16, 8).getContext('2d', { willReadFrequently: true })
+# The red, green, blue and opacity of each cell of a grid over each canvas. It reads a copy, since
+# the browser takes a canvas off the GPU if that's read often.
+LOOK = """Object.fromEntries([...document.querySelectorAll('canvas')].map(canvas => {
+  const pen = new OffscreenCanvas(64, 32).getContext('2d', { willReadFrequently: true })
   pen.imageSmoothingQuality = 'high'
-  pen.drawImage(canvas, 0, 0, 16, 8)
-  const colors = pen.getImageData(0, 0, 16, 8).data
-  return [...colors].map((value, i) => i % 4 == 3 ? value : value * colors[i | 3] / 255)
-})"""
+  pen.drawImage(canvas, 0, 0, 64, 32)
+  return [canvas.id, [...pen.getImageData(0, 0, 64, 32).data]]
+}))"""
 
-# The gusts, the glints and the mounds move a little between two looks.
-MOST_CHANGE = 64
+# The GPU may round an edge differently the second time.
+ROUNDING = 4
+
+
+def paint_on(colors):
+    return sum(colors[3::4])
 
 
 def expect_the_picture_to_come_back(tab):
     tab.wait_for_a_frame()
     before = tab.run(LOOK)
-    assert max(before) == 255, "there was no picture to begin with"
     tab.run("""window.lost = new Set(document.querySelectorAll('canvas'))
       addEventListener('contextrestored', event => lost.delete(event.target), true)""")
     tab.browser.call("Browser.crashGpuProcess")
     tab.wait_until("lost.size == 0")
     tab.wait_for_a_frame()
-    change = max(abs(now - was) for now, was in zip(tab.run(LOOK), before, strict=True))
-    assert change < MOST_CHANGE, f"part of the picture has changed by {change} in 255"
+    after = tab.run(LOOK)
+
+    # The mounds move with the wind, so only the backdrop can be just as it was.
+    for name, colors in before.items():
+        assert paint_on(after[name]) > paint_on(colors) / 2, f"the canvas #{name} is blank"
+    change = max(abs(now - was) for now, was in zip(after["backdrop"], before["backdrop"]))
+    assert change <= ROUNDING, f"part of the backdrop has changed by {change} in 255"
 
 
 # The camp.

@@ -23,14 +23,18 @@ fn Motion.catch_up(edit self) {
   @walker_x += (F64(game.aim.stand) - @walker_x) * (1.0 - (-12.0 * seconds).exp())
 }
 
+// When the browser's graphics restart, it gives the canvas back blank.
+var restarts = 0
+
 pub fn paint_backdrop(canvas: HTMLCanvasElement) {
   pen = canvas.get_context("2d") else return
-  var painted_for = (0, 0, game.digging)
+  canvas.on_contextrestored(_ => @restarts += 1)
+  var painted_for = (0, 0, game.digging, @restarts)
   loop {
     _ = await Window.next_frame()
     (wide, high) = pixels_of(canvas)
-    if painted_for == (wide, high, game.digging) { continue }
-    painted_for = (wide, high, game.digging)
+    if painted_for == (wide, high, game.digging, @restarts) { continue }
+    painted_for = (wide, high, game.digging, @restarts)
     frame = prepare(pen)
     desert.draw(pen, frame, game.digging)
     row.draw(pen, frame)
