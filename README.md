@@ -8,17 +8,12 @@ There are five diggings, from a steady dawn to a night when pyrite looks just li
 pay from each is kept in the browser, and so is the load that you're sorting. Or you can play all
 five as a season, in which each day's pay has to fund the next.
 
-It's written in Stet, whose pages are experimental, and it has only been tried in Chromium.
+It's written in Stet, whose pages are experimental, and it has only been tried in Chromium. With a
+larger font set in the browser, the cards can be cramped, and a card's name can run into its count.
 
-    stet run --watch    # serves the page, and prints its address
+    stet run --watch       # serves the page, and prints its address
     stet prove
-    stet test --scripts # needs Chromium and Python
-
-## An open question
-
-Should Moonlight Wash have a warning of its own? It has none for now. "At risk" says that a blanket
-would pass, and the advice gives its worth, both of which moonlight has to hide. One that went by
-the glitter would mark blankets that aren't at risk, so it would need other words.
+    stet test --scripts    # needs Chromium and Python
 
 ## How to play
 
@@ -34,9 +29,9 @@ Calling off a drag puts back the aim from before the press. So does an interrupt
 tool, or the window losing the focus. A quick tap in the sky moves the aim, and a toss that's made
 during a drag keeps the dragged one.
 
-Two fingers on the picture call off any drag, and nothing is then aimed or tossed by touching it until
-every finger has lifted. A finger that's elsewhere on the page counts once it moves, since half of a
-pinch may miss the picture.
+Two fingers on the picture call off any drag, and nothing is then chosen, aimed or tossed by touching
+it until every finger has lifted. A finger that's elsewhere on the page counts once it moves, since
+half of a pinch may miss the picture.
 
 For half a second after Enter or Space closes a dialog, neither key makes a move, and nor does a press
 that's held from then.
@@ -60,7 +55,8 @@ purity is below the posted one. The chosen blanket never is.
   pay. That replaces the usual advice, and comes after a tool's news or before the way to call off a
   drag.
 - The warning follows the aim, the chosen blanket and the wind, in single loads and seasons alike.
-  It shows only while a toss can be aimed, and never at Moonlight Wash.
+  It shows only while a toss can be aimed, and never at Moonlight Wash, where reading the
+  flight is the skill.
 - It never blocks or changes a toss, and saves nothing.
 - Only a blanket that's at risk is marked, and the advice warns only of one whose card is marked.
 
@@ -293,8 +289,9 @@ a toss or a day, and a pay or a grain's place can be changed by hand.
   behind the store and the account.
 - That the page shows no hint of a passing blanket at Moonlight Wash, and draws its pyrite as gold.
 - That the whole game is in view without scrolling at eleven screen sizes, down to 340 by 560
-  upright and 667 by 375 sideways, and so are the store, the account, the assayer's stamp and the notice of a failed save. The
-  rest of a dialog may have to be scrolled. No real phone has been tried.
+  upright and 667 by 375 sideways, and so are the store, the account, the assayer's stamp and the
+  notice of a failed save. The rest of a dialog may have to be scrolled. No real phone or screen
+  reader has been tried.
 
 A page test that needs a pure blanket digs again until it gets one, so that it doesn't lean on one
 run of luck. One that needs an exact pay or pile lays the grains out in the save.
@@ -312,15 +309,18 @@ run of luck. One that needs an exact pay or pile lays the grains out in the save
 
 ## The code
 
-In site/src, game.stet has the state, saves.stet shares it with other pages, grip.stet and keys.stet
-take the input, picture/ paints the canvas, views/ has the markup, and sound.stet makes the sounds.
-The scripts in test/ drive a whole Chromium, for what a page test can't do. The round in play is a `Dig`
+In site/src, game.stet has the state, and saves.stet shares it with other pages. grip.stet and
+keys.stet take the input, less what fingers.stet and doubled_keys.stet hold back. picture/ paints the
+canvas, views/ has the markup, and sound.stet makes the sounds. The round in play is a `Dig`
 (rules/dig.stet), and a `Survey` (rules/survey.stet) is what the player is told about it. A `Trip`
 (rules/trip.stet) is that dig with its `Season` (rules/season.stet), if it has one, and every move
 goes through it. rules/risk.stet works out the warning from the survey and the mounds.
 
 rules/bookmark.stet writes and reads the saved load and season. That has positions and no grains, so
 a change to a digging's load needs a new kind of bookmark, and a test says so.
+
+The scripts in test/ drive a whole Chromium, since a page test's tab keeps no page for the Back button
+and can't restart its graphics.
 
 The page uses Stet's look, dialog, shortcuts, tooltips, icons and data_table. It leaves out toasts,
 since advice has to stay in view, and the shortcuts' own help sheet, which would take fourteen rows
