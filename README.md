@@ -10,6 +10,8 @@ five as a season, in which each day's pay has to fund the next.
 
 It's written in Stet, whose pages are experimental, and it has only been tried in Chromium. With a
 larger font set in the browser, the cards can be cramped, and a card's name can run into its count.
+The screen sizes are tested with a mouse. With a touch screen at 740 by 360, the camp is 9 px too
+tall, in a single load as in a season, and the ledger is cut off.
 
     stet run --watch       # serves the page, and prints its address
     stet prove
