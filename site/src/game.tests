@@ -2,6 +2,7 @@
 import json
 import test_tabs { BrowserTab, css, wait }
 import ./helpers { aim_of, dig_at, numbers, open_game, play_eight_tosses }
+import ./season_helpers { best_season }
 
 with test_tabs
 
@@ -153,4 +154,21 @@ test "a damaged load is dropped for a fresh one at Greenhorn Flat, and the fortu
   tab.reload()
   expect_a_fresh_load(tab, "Greenhorn Flat", 550)
   expect tab.texts(css(".fortune")) == ["$900"] and tab.stored(:local, "load") == text
+}
+
+test "a save with no stamp opens, a damaged best season counts as none, and nothing is saved" {
+  (best, shown): (Text, List<Text>) =
+    each((`{"purse":-5}`, []), ("gold!", []), (`{"purse":4350}`, ["Best season $4,350"]))
+  saves = [
+    ("load", `{"fresh":"mesa"}`),
+    ("fortune", `{"best_pay":[["flat",900]]}`),
+    ("best_season", best),
+  ]
+  tab = open_game()
+  for (key, text) in saves { tab.store(:local, key, text, is_heard: false) }
+  tab.reload()
+  expect_a_fresh_load(tab, "Miser’s Mesa", 680)
+  expect tab.texts(css(".fortune")) == ["$900"] and best_season(tab) == shown
+  expect tab.stored_keys(:local).size == 3
+  for (key, text) in saves { expect tab.stored(:local, key) == text }
 }

@@ -1,6 +1,7 @@
 import random
 import test_tabs { BrowserTab, css, wait }
-import ./helpers { action, aim, aim_of, open_game, open_stage, toss }
+import ./helpers { action, aim, aim_of, numbers, open_game, open_stage, toss }
+import ./season_helpers { open_season, purse }
 
 with test_tabs
 
@@ -263,4 +264,34 @@ test "fingers that were on the picture as it went don't stop a later drag" {
   for finger in [1, 2] { tab.finger_up(finger: finger) }
   tab.click("Pay $100 and dig")
   expect_just_the_next_drag_to_toss(tab)
+}
+
+test "a tool's button calls off a drag too" {
+  tab = open_season()
+  tab.click("Buy the broom")
+  tab.click("Pay $100 and dig")
+  toss(tab)
+  tab.click(css(".blanket-3"))
+  was = numbers(tab, ".blanket .count")
+  tab.point_at(action, 900.0, 100.0)
+  tab.pointer_down()
+  wait(1s)
+  expect aim_of(tab) != "180, 380"
+  tab.press_in("Broom", "enter")
+  tab.pointer_up()
+  expect numbers(tab, ".blanket .count") == [was[0], was[1] + was[2], 0, was[3], was[4], was[5]]
+  expect aim_of(tab) == "180, 380" and tab.is_visible("7 tosses left")
+}
+
+test "a drag that's held into a new season neither aims nor tosses there" {
+  tab = open_game()
+  aim(tab, 300, 200)
+  tab.point_at(action, 600.0, 200.0)
+  tab.pointer_down()
+  wait(1s)
+  tab.press_in("Diggings", "enter")
+  tab.press_in("Start a season", "enter")
+  tab.pointer_up()
+  tab.click("Pay $100 and dig")
+  expect purse(tab) == 400 and aim_of(tab) == "180, 380" and tab.is_visible("8 tosses left")
 }

@@ -1,5 +1,5 @@
 import test_tabs { BrowserTab, css, wait }
-import ./helpers { action, dig_at, numbers, open_game, open_stage, skip_to_the_sale, toss }
+import ./helpers { action, aim_of, dig_at, numbers, open_game, open_stage, skip_to_the_sale, toss }
 import ./rules/layouts { gold_worth, several }
 import ./season_helpers { dig_up, open_on_day_five }
 
@@ -202,4 +202,18 @@ test "the top bar and a dialog take keys straight after one closes, and Escape h
     tab.press_in("Stay here", "space")
     expect tab.count(css("dialog")) == 0
   }
+}
+
+test "the camp's keys do nothing at the store" {
+  tab = open_on_day_five()
+  saves = ["load", "load_stamp"].map(key => tab.stored(:local, key))
+  shown = tab.screen()
+  for key in ["2", "b", "s", "right"] {
+    tab.press(key)
+    expect tab.screen() == shown
+  }
+
+  expect ["load", "load_stamp"].map(key => tab.stored(:local, key)) == saves
+  tab.click("Pay $1,800 and dig")
+  expect aim_of(tab) == "180, 380"
 }

@@ -2,7 +2,7 @@
 import random
 import test_tabs { BrowserTab, css, open_tab, wait }
 import ./helpers { action, aim, aim_of, dig_at, open_game, skip_to_the_sale, toss, unsaved_notice }
-import ./season_helpers { masthead, open_season, purse, start_season, throw_it_all_away }
+import ./season_helpers { advice, masthead, open_season, purse, start_season, throw_it_all_away }
 
 with test_tabs
 
@@ -242,4 +242,26 @@ test "using a page that hasn't heard of a newer game takes that up, and does not
     tab.store(:local, "load", none)
     tab.close()
   }
+}
+
+test "a game that's taken up drops the news and brings its aim, and the sound's switch brings none" {
+  set_time_limit(120s)
+  first = open_season()
+  first.click("Buy the broom")
+  second = open_game()
+  second.click("Pay $100 and dig")
+  expect advice(first).starts_with("Gather the gold on one blanket")
+    and not advice(first).contains("broom")
+
+  aim(second, 300, 200)
+  toss(second)
+  aim(first, 900, 100)
+  first.click(css(".blanket-3"))
+  second.click("Turn sound off")
+  expect aim_of(first) == "900, 100" and first.is_visible("Toss blanket 3")
+
+  first.click("Broom")
+  first.reload()
+  expect aim_of(first) == "300, 200" and first.texts(css(".blanket-3 .count")) == ["0 grains"]
+  expect first.texts(css(".used")) == ["Broom"] and first.is_visible("7 tosses left")
 }

@@ -128,3 +128,28 @@ test "the tools' keys do nothing to a single load" {
   for key in ["b", "s"] { tab.press(key) }
   expect tab.texts(css(".coach, .cards")) == before
 }
+
+fn tips(tab: BrowserTab) -> List<Text?> {
+  ["Broom", "Screen"].map(tool => tab.attribute(tool, "data-tip"))
+}
+
+test "each tool's tip says what it does, until it's been used" {
+  screen_tip = "Throw out the chosen blanket’s lumps (S)"
+  tab = open_on_day_five()
+  dig_up(tab, [[], several(2, :gold, 14)], tosses: 1)
+  expect tips(tab) == ["Sweep the chosen blanket to the left (B)", screen_tip]
+  tab.click("Broom")
+  expect tips(tab) == ["Used today", screen_tip]
+}
+
+test "after a bust, it's too late for a tool" {
+  tab = open_season()
+  tab.click("Buy the broom")
+  tab.click("Pay $100 and dig")
+  aim(tab, 1040, 500)
+  toss(tab)
+  tab.press("b")
+  expect advice(tab)
+    == "The day is over, so it’s too late for the broom. The desert has taken every grain."
+  expect purse(tab) == 250
+}
