@@ -22,7 +22,6 @@ import ./views/territory { Territory }
 // taking up another page's game.
 claim never uses Storage.set except [
   game.start,
-  game.start_season,
   game.buy,
   game.pay_fee,
   game.toss,
@@ -41,7 +40,7 @@ live sound_label = if sound.is_on { "Turn sound off" } else { "Turn sound on" }
 
 // The list's warning has to be about the newest game.
 fn open_territory() {
-  _ = game.catch_up()
+  game.catch_up()
   @shows_territory = true
 }
 
@@ -55,7 +54,7 @@ action close_dialogs() {
 }
 
 task warn_before_leaving {
-  run while game.has_unsaved_work
+  run while game.has_unsaved_game
 
   await router.ask_before_leaving("Give up the work that couldn’t be saved?")
 }

@@ -2,10 +2,10 @@
 import random
 import storage
 import ./rules/best_season as best_seasons { BestSeason }
-import ./rules/bookmark
+import ./rules/bookmark { Opening }
 import ./rules/diggings { Digging }
 import ./rules/field { Blanket }
-import ./rules/flight { Aim, Luck, opening_aim }
+import ./rules/flight { Aim, Luck }
 import ./rules/fortune as fortunes { Fortune }
 import ./rules/risk
 import ./rules/round { tosses_per_load }
@@ -15,23 +15,33 @@ import ./rules/trip as trips { Trip }
 import ./rules/wind
 import ./saves { UpToDate }
 
-var opening = bookmark.resume(saves.text)
+// What came of the player's last request, for the advice to tell.
+pub type News = bought(Tool) | not_sold(Tool) | tried(Tool, Blanket, Outcome)
 
-var trip = @opening.trip
-pub var chosen: Blanket = @opening.chosen
-pub var aim = @opening.aim
+// The game in play. A new load or another page's game replaces all of it, so nothing carries over.
+type Play {
+  trip: Trip,
+  chosen: Blanket,
+  aim: Aim,
+  // The last toss's aim, or else the opening one. A tool's use saves this, and not an aim in the
+  // making.
+  aim_to_save: Aim,
+  news: News? = none,
+}
 
-// The last toss's aim, or else the opening one. A tool's use saves this, and not an aim in the
-// making.
-var aim_to_save = @opening.aim
+fn Play.new(take opening: Opening) -> Play {
+  Play { trip: opening.trip, chosen: opening.chosen, aim: opening.aim, aim_to_save: opening.aim }
+}
+
+var play = Play(bookmark.resume(saves.text))
+
+live trip = @play.trip
+pub live chosen = @play.chosen
+pub live aim = @play.aim
+pub live news = @play.news
 
 // How many times this page has dropped its game for one that was saved elsewhere.
 pub var games_taken_up = 0
-
-// What came of the player's last request, for the advice to tell.
-pub type Notice = bought(Tool) | not_sold(Tool) | tried(Tool, Blanket, Outcome)
-
-pub var notice: Notice? = none
 
 // The wind's clock, in seconds. It starts anywhere, so that no two visits get the same gusts.
 pub var time = F64(Random.below(10_000))
@@ -71,130 +81,120 @@ pub live at_risk = if @phase == :aiming {
   []
 }
 
-pub live has_work_to_lose = @has_begun and @phase is not :assayed | :bust
+pub live has_load_to_lose = @has_begun and @phase is not :assayed | :bust
 pub live has_season_to_lose = @season?.is_over() == false
-pub live has_unsaved_work = (@has_work_to_lose or @has_season_to_lose) and saves.is_missing
+pub live has_unsaved_game = (@has_load_to_lose or @has_season_to_lose) and saves.is_missing
 
 // A page that's frozen, or kept for the Back button, hears of no save until it's shown again.
 task follow_other_pages {
   loop {
     await Window.wait_for(["storage", "pageshow", "visibilitychange", "focus"])
-    _ = catch_up()
+    catch_up()
   }
 }
 
-// Takes up whatever another page has saved, as a reload would, and then gives none. Each move
-// begins with this and stops there, since the player meant it for the older game.
-pub fn catch_up() -> UpToDate? {
-  if saves.look() is some(up_to_date) { return up_to_date }
+// Takes up whatever another page has saved, as a reload would.
+pub fn catch_up() {
+  if saves.look() is not none { return }
   saves.read_again()
-  newer = bookmark.resume(saves.text)
-  @trip = newer.trip
-  @chosen = newer.chosen
-  @aim = newer.aim
-  @aim_to_save = newer.aim
-  @notice = none
+  @play = Play(bookmark.resume(saves.text))
   @games_taken_up += 1
-  none
 }
 
-pub fn start(place: Digging) {
-  up_to_date = catch_up() else return
-  @trip = Trip.single(place)
-  face_a_new_load()
-  save_load(up_to_date)
+// Gives none if the move can't go ahead, because the player meant it for a game that another page
+// has saved over. This page then catches up instead.
+fn begin_move() -> UpToDate? {
+  up_to_date = saves.look()
+  if up_to_date is none { catch_up() }
+  up_to_date
 }
 
-pub fn start_season() {
-  up_to_date = catch_up() else return
-  @trip = Trip.new_season()
-  face_a_new_load()
-  save_load(up_to_date)
+pub fn start_load(place: Digging) { start(Trip.single(place)) }
+pub fn start_season() { start(Trip.new_season()) }
+
+fn start(take trip: Trip) {
+  up_to_date = begin_move() else return
+  @play = Play(Opening { trip })
+  save(up_to_date)
 }
 
 // The day's end has been saved already, as what this leads to.
 fn move_on() {
-  if catch_up() is none { return }
-  @trip.move_on()
-  face_a_new_load()
-}
-
-fn face_a_new_load() {
-  @chosen = 1
-  @aim = opening_aim
-  @aim_to_save = opening_aim
-  @notice = none
+  if begin_move() is none { return }
+  @play.trip.move_on()
+  @play = Play(Opening { trip: @trip })
 }
 
 pub fn buy(tool: Tool) {
-  up_to_date = catch_up() else return
-  is_sold = @trip.buy(tool)
-  @notice = if is_sold { :bought(tool) } else { :not_sold(tool) }
-  if is_sold { save_load(up_to_date) }
+  up_to_date = begin_move() else return
+  is_sold = @play.trip.buy(tool)
+  @play.news = if is_sold { :bought(tool) } else { :not_sold(tool) }
+  if is_sold { save(up_to_date) }
 }
 
 pub fn pay_fee() {
-  up_to_date = catch_up() else return
-  if not @trip.pay_fee() { return }
-  @notice = none
-  save_load(up_to_date)
+  up_to_date = begin_move() else return
+  if not @play.trip.pay_fee() { return }
+  @play.news = none
+  save(up_to_date)
 }
 
 pub fn choose(blanket: Blanket) {
-  if catch_up() is none { return }
+  if begin_move() is none { return }
   if not @can_choose or @survey.heaps[blanket - 1].count == 0 { return }
-  @chosen = blanket
-  @notice = none
+  @play.chosen = blanket
+  @play.news = none
 }
 
 fn take_up_the_offer() {
-  @chosen = @survey.suggestion else @chosen
-  @notice = none
+  @play.chosen = @survey.suggestion else @chosen
+  @play.news = none
 }
 
 pub fn take_aim(stand: Int, height: Int) {
-  if catch_up() is none or @phase != :aiming { return }
-  @aim = Aim {
+  if begin_move() is none or @phase != :aiming { return }
+  @play.aim = Aim {
     stand: stand.clamp(flight.min_stand, flight.max_stand),
     height: height.clamp(flight.min_height, flight.max_height),
   }
 }
 
 pub fn toss() {
-  up_to_date = catch_up() else return
+  up_to_date = begin_move() else return
   if @phase != :aiming { return }
   var rng = random.new(Random.below(1_000_000_000))
   lucks = List.filled_by(@load_size, _ => Luck.draw(edit rng))
-  if not @trip.toss(@chosen, @aim, @time, lucks) { return }
-  @aim_to_save = @aim
-  @notice = none
-  save_work(up_to_date)
+  if not @play.trip.toss(@chosen, @aim, @time, lucks) { return }
+  @play.aim_to_save = @aim
+  @play.news = none
+  save(up_to_date)
 }
 
 pub fn use_tool(tool: Tool) {
-  up_to_date = catch_up() else return
+  up_to_date = begin_move() else return
   blanket = @chosen
-  outcome = @trip.use_tool(tool, blanket)
+  outcome = @play.trip.use_tool(tool, blanket)
   if outcome is :moved(_) {
     take_up_the_offer()
-    save_work(up_to_date)
+    save(up_to_date)
   }
 
-  @notice = :tried(tool, blanket, outcome)
+  @play.news = :tried(tool, blanket, outcome)
 }
 
 fn sell() {
-  up_to_date = catch_up() else return
-  if not @trip.sell(@chosen) { return }
-  @notice = none
-  save_work(up_to_date)
+  up_to_date = begin_move() else return
+  if not @play.trip.sell(@chosen) { return }
+  @play.news = none
+  save(up_to_date)
   assayed = @trip
   if assayed.season is none { @saved_fortune.change(it => it.collect(assayed)) }
 }
 
-// Any work on a load may end the last day. The player may then leave before seeing the account.
-fn save_work(up_to_date: UpToDate) {
-  save_load(up_to_date)
+// A toss, a tool or a sale may finish the season, and the player may then leave before seeing the
+// account. So every save looks for that.
+fn save(up_to_date: UpToDate) {
+  saves.write(bookmark.write(@trip, @play.aim_to_save), up_to_date)
   record_best_season()
 }
 
@@ -203,15 +203,13 @@ fn record_best_season() {
   if ended.standing() == :finished { @saved_best_season.change(it => it.record(ended)) }
 }
 
-fn save_load(up_to_date: UpToDate) { saves.write(bookmark.write(@trip, @aim_to_save), up_to_date) }
-
 // Does whatever comes next, which is what the big button offers.
 pub fn proceed() {
   match @phase {
     :aiming => toss()
     :flying => return
     :choosing => sell()
-    :assayed | :bust => if @season is none { start(@digging) } else { move_on() }
+    :assayed | :bust => if @season is none { start_load(@digging) } else { move_on() }
   }
 }
 
@@ -229,6 +227,6 @@ task keep_time {
 fn advance(seconds: F64) {
   @time += seconds
   if @phase != :flying { return }
-  @trip.let_fall(seconds)
+  @play.trip.let_fall(seconds)
   if @phase != :flying { take_up_the_offer() }
 }

@@ -25,7 +25,7 @@ data Progress {
 // A season whose day has a half-sorted load, and the tools that have been used on that.
 data Workday { entries: List<Entry>, load: Progress, spent: List<Tool> }
 
-// What the player finds on opening the page.
+// What the player finds on opening the page, or on starting a load.
 pub data Opening { trip: Trip, aim: Aim = opening_aim, chosen: Blanket = 1 }
 
 // A round already has each grain where it will land, so a toss that's in the air is saved as over.

@@ -51,9 +51,9 @@ pub view Certificate(report: Assay, sample: List<Grain>) {
         <footer><button class="onward" on.click={game.proceed()}>{way_on()}</button></footer>
       } else {
         <footer>
-          <button on.click={game.start(game.digging)}>"Dig here again"</button>
+          <button on.click={game.start_load(game.digging)}>"Dig here again"</button>
           if report.verdict != :rejected and game.digging.next() is some(next) {
-            <button class="onward" on.click={game.start(next)}>"On to {next.title}"</button>
+            <button class="onward" on.click={game.start_load(next)}>"On to {next.title}"</button>
           }
         </footer>
       }

@@ -16,7 +16,7 @@ pub view Coach() {
 }
 
 fn advice() -> Text {
-  if game.notice is some(notice) and not grip.is_armed { return news_of(notice) }
+  if game.news is some(news) and not grip.is_armed { return words_for(news) }
   match game.scene {
     :store => diggings.story(game.digging)
     :camp => camp_advice()
@@ -24,8 +24,8 @@ fn advice() -> Text {
   }
 }
 
-fn news_of(notice: game.Notice) -> Text {
-  match notice {
+fn words_for(news: game.News) -> Text {
+  match news {
     :bought(tool) => "The {tool.name} is yours for the season."
     :not_sold(tool) if game.owned_tools.has(tool) => "You already own the {tool.name}."
     :not_sold(tool) => {

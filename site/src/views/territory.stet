@@ -15,7 +15,7 @@ pub view Territory(on.close) {
     <h2 tabindex="-1" autofocus>"Where will you dig?"</h2>
     if game.has_season_to_lose {
       <p class="warning">"Starting a load or a season gives up the season that’s under way."</p>
-    } else if game.has_work_to_lose {
+    } else if game.has_load_to_lose {
       <p class="warning">"Starting a load or a season gives up the load that you’re sorting."</p>
     }
     <div class="season">
@@ -43,7 +43,7 @@ pub view Territory(on.close) {
             digging={digging}
             on.choose={
               grip.call_off()
-              game.start(digging)
+              game.start_load(digging)
               on.close()
             }
           />

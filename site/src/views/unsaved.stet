@@ -3,7 +3,7 @@ import ../game
 
 // Each dialog draws this too, since it covers the top bar and hides it from a screen reader.
 pub view UnsavedNotice() {
-  if game.has_unsaved_work {
+  if game.has_unsaved_game {
     <p class="unsaved" role="alert">"This game isn’t being saved."</p>
   }
 }
