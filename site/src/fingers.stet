@@ -1,6 +1,6 @@
 // Tells a pinch from a drag.
 import browser
-import ./grip
+import ./game
 
 // The fingers that are on the picture. Half of a pinch may miss it, so any other counts once it
 // moves.
@@ -32,7 +32,7 @@ fn count(event: browser.PointerEvent) {
   @fingers.add(event.pointer_id)
   if @fingers.size < 2 { return }
   @is_pinching = true
-  grip.call_off()
+  game.call_off_drag()
 }
 
 fn lift(event: browser.PointerEvent) {

@@ -26,6 +26,8 @@ type Play {
   // The last toss's aim, or else the opening one. A tool's use saves this, and not an aim in the
   // making.
   aim_to_save: Aim,
+  // While the aim is being dragged, this is what calling that off would put back.
+  aim_before_drag: Aim? = none,
   news: News? = none,
 }
 
@@ -38,10 +40,8 @@ var play = Play(bookmark.resume(saves.text))
 live trip = @play.trip
 pub live chosen = @play.chosen
 pub live aim = @play.aim
+pub live is_dragging = @play.aim_before_drag is not none
 pub live news = @play.news
-
-// How many times this page has dropped its game for one that was saved elsewhere.
-pub var games_taken_up = 0
 
 // The wind's clock, in seconds. It starts anywhere, so that no two visits get the same gusts.
 pub var time = F64(Random.below(10_000))
@@ -98,7 +98,6 @@ pub fn catch_up() {
   if saves.look() is not none { return }
   saves.read_again()
   @play = Play(bookmark.resume(saves.text))
-  @games_taken_up += 1
 }
 
 // Gives none if the move can't go ahead, because the player meant it for a game that another page
@@ -159,12 +158,29 @@ pub fn take_aim(stand: Int, height: Int) {
   }
 }
 
+pub fn begin_drag() {
+  if @phase != :aiming or begin_move() is none { return }
+  @play.aim_before_drag = @aim
+}
+
+// This keeps the dragged aim.
+pub fn end_drag() { @play.aim_before_drag = none }
+
+pub fn call_off_drag() {
+  before = @play.aim_before_drag else return
+  take_aim(before.stand, before.height)
+  end_drag()
+}
+
 pub fn toss() {
   up_to_date = begin_move() else return
   if @phase != :aiming { return }
   var rng = random.new(Random.below(1_000_000_000))
   lucks = List.filled_by(@load_size, _ => Luck.draw(edit rng))
   if not @play.trip.toss(@chosen, @aim, @time, lucks) { return }
+
+  // A key may toss while the pointer is held, and letting go mustn't then toss again.
+  end_drag()
   @play.aim_to_save = @aim
   @play.news = none
   save(up_to_date)
@@ -172,6 +188,9 @@ pub fn toss() {
 
 pub fn use_tool(tool: Tool) {
   up_to_date = begin_move() else return
+
+  // A tool may change the chosen blanket, and letting go would then toss one that wasn't meant.
+  call_off_drag()
   blanket = @chosen
   outcome = @play.trip.use_tool(tool, blanket)
   if outcome is :moved(_) {

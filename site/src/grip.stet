@@ -3,33 +3,36 @@ import ./fingers
 import ./game
 import ./picture/frame { Frame }
 import ./rules/field
-import ./rules/flight { Aim }
 
 // A quicker tap only moves the aim, since tosses are too few to spend by accident.
 const seconds_to_arm = 0.25
 
-type Grip { pointer: Int, since: F64, aim_before: Aim, is_in_sky: Bool = true }
+type Grip { pointer: Int, since: F64, is_in_sky: Bool = true }
 
-var grip: Grip? = none
+var last_grip: Grip? = none
+
+// The game may end a drag while the pointer is still down, and letting go then does nothing.
+live grip = if game.is_dragging { @last_grip } else { none }
 
 // Whether letting go now would toss.
 pub live is_armed =
   @grip is some(held) and held.is_in_sky and game.time - held.since > seconds_to_arm
 
 pub fn press(event: PointerEvent) {
-  if event.button != 0 or @grip is not none or fingers.is_pinching { return }
-  if not is_in_sky(event) {
-    if field.place_at(along_row(event)) is :blanket(blanket) { game.choose(blanket) }
-  } else if game.phase == :aiming {
-    @grip = Grip { pointer: event.id, since: game.time, aim_before: game.aim }
+  if event.button != 0 or game.is_dragging or fingers.is_pinching { return }
+  if is_in_sky(event) {
+    game.begin_drag()
+    @last_grip = Grip { pointer: event.id, since: game.time }
     drag(event)
+  } else if field.place_at(along_row(event)) is :blanket(blanket) {
+    game.choose(blanket)
   }
 }
 
 pub fn drag(event: PointerEvent) {
   held = @grip else return
   if held.pointer != event.id { return }
-  @grip = Grip { ..held, is_in_sky: is_in_sky(event) }
+  @last_grip = Grip { ..held, is_in_sky: is_in_sky(event) }
   height = Frame.fitting(event.width, event.height).height_at(in_units(event, event.y))
   game.take_aim(along_row(event), height.round().to_int_clamped())
 }
@@ -37,29 +40,15 @@ pub fn drag(event: PointerEvent) {
 pub fn release(event: PointerEvent) {
   held = @grip else return
   if held.pointer != event.id { return }
-  if not held.is_in_sky { return call_off() }
+  if not held.is_in_sky { return game.call_off_drag() }
   if @is_armed { game.toss() }
-  @grip = none
-}
-
-pub fn call_off() {
-  held = @grip else return
-  game.take_aim(held.aim_before.stand, held.aim_before.height)
-  @grip = none
-}
-
-// A toss that's made by a key while the pointer is held keeps its aim, and mustn't be followed by a
-// second one. A game that's taken up keeps its aim too.
-task let_go_when_play_moves_on {
-  restart on game.phase, game.games_taken_up
-
-  @grip = none
+  game.end_drag()
 }
 
 task call_off_on_leaving {
   loop {
     await Window.wait_for(["blur"])
-    call_off()
+    game.call_off_drag()
   }
 }
 

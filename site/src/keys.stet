@@ -1,7 +1,6 @@
 // Playing from the keyboard.
 import widgets/shortcuts { Command }
 import ./game
-import ./grip
 import ./rules/field { Blanket, blankets }
 import ./rules/tools { Tool }
 
@@ -38,11 +37,10 @@ pub fn press(event: KeyEvent) {
       Window.focus("go")
     }
     :use_tool(tool) => if game.season is not none and not event.repeat {
-      grip.call_off()
       game.use_tool(tool)
       Window.focus("go")
     }
     :proceed => if not event.repeat { game.proceed() }
-    :call_off => grip.call_off()
+    :call_off => game.call_off_drag()
   }
 }

@@ -244,6 +244,24 @@ test "using a page that hasn't heard of a newer game takes that up, and does not
   }
 }
 
+test "a key that's pressed during a drag does no more on such a page" {
+  set_time_limit(120s)
+  (saved, game) = newer_game()
+  for button in [".kit button", ".digging-mesa", ".season button"] {
+    tab = open_at(:workday)
+    tab.point_at(action, 600.0, 200.0)
+    tab.pointer_down()
+    if button != ".kit button" { tab.press_in("Diggings", "enter") }
+    tab.store(:local, "load", saved, is_heard: false)
+    tab.press_in(css(button), "enter")
+    wait(1s)
+    tab.pointer_up()
+    expect (button, game_of(tab)) == (button, game) and tab.stored(:local, "load") == saved
+    tab.store(:local, "load", none)
+    tab.close()
+  }
+}
+
 test "a game that's taken up drops the news and brings its aim, and the sound's switch brings none" {
   set_time_limit(120s)
   first = open_season()

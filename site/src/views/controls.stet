@@ -1,6 +1,5 @@
 // The bar for aiming and tossing.
 import ../game
-import ../grip
 import ../rules/flight
 import ../rules/round { tosses_per_load }
 import ../rules/tools { Tool }
@@ -76,7 +75,6 @@ view ToolButton(tool: Tool) {
     on.keydown.space={event.stop_propagation()}
     on.click={
       if event.click_count >= 2 { return }
-      grip.call_off()
       game.use_tool(tool)
 
       // Space goes on tossing after a click. A key leaves the focus here, in case it's still held.

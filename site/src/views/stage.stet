@@ -17,7 +17,7 @@ pub view Stage() {
       on.pointerdown={grip.press(event)}
       on.pointermove={grip.drag(event)}
       on.pointerup={grip.release(event)}
-      on.pointercancel={grip.call_off()}
+      on.pointercancel={game.call_off_drag()}
       on.contextmenu={event.prevent_default()}
       on.mount={await scene.paint_action(element)}
     ></canvas>

@@ -1,7 +1,6 @@
 // The list of diggings to choose from.
 import widgets/dialog
 import ../game
-import ../grip
 import ../rules/diggings { Digging }
 import ../rules/season { starting_purse }
 import ../rules/stars
@@ -28,7 +27,6 @@ pub view Territory(on.close) {
       <button
         class="primary"
         on.click={
-          grip.call_off()
           game.start_season()
           on.close()
         }
@@ -42,7 +40,6 @@ pub view Territory(on.close) {
           <Entry
             digging={digging}
             on.choose={
-              grip.call_off()
               game.start_load(digging)
               on.close()
             }
