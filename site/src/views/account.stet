@@ -3,6 +3,7 @@ import fields
 import extra/data_table
 import ../game
 import ../rules/season as seasons { DayBook, Season, starting_purse }
+import ./move_button { MoveButton }
 
 pub data Line { day: Int, tools: Text, fee: Text, pay: Text }
 pub Line is fields.Fields
@@ -38,8 +39,6 @@ pub view Account(season: Season) {
       <data_table.Table table={@table} label="The season’s days" cards={false}/>
     </div>
     <p class="sum">"Final purse " <strong>"${season.purse.with_commas()}"</strong></p>
-    <button class="primary" on.click={if event.click_count < 2 { game.start_season() }}>
-      "Start another season"
-    </button>
+    <MoveButton class="primary" on.press={game.start_season()}>"Start another season"</MoveButton>
   </div>
 }

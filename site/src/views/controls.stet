@@ -3,6 +3,7 @@ import ../game
 import ../rules/flight
 import ../rules/round { tosses_per_load }
 import ../rules/tools { Tool }
+import ./move_button { MoveButton }
 
 pub view Controls() {
   <section
@@ -42,13 +43,12 @@ pub view Controls() {
         for tool in game.owned_tools { <ToolButton tool={tool}/> }
       </div>
     }
-    // This isn't disabled during a toss, since it would lose the keyboard's focus. Its job changes
-    // with each press, so a double click counts as one.
-    <button
+    // This isn't disabled during a toss, since it would lose the keyboard's focus.
+    <MoveButton
       id="go"
       class="primary go"
       aria-disabled={game.phase == :flying}
-      on.click={if event.click_count < 2 { game.proceed() }}
+      on.press={game.proceed()}
     >
       match game.phase {
         :aiming => "Toss blanket {game.chosen}"
@@ -56,7 +56,7 @@ pub view Controls() {
         :choosing => "Assay blanket {game.chosen}"
         :assayed | :bust => "{way_on()}"
       }
-    </button>
+    </MoveButton>
   </section>
 }
 
@@ -69,20 +69,19 @@ table tip_for(tool: Tool) -> Str {
 view ToolButton(tool: Tool) {
   live is_spent = game.spent_tools.has(tool)
 
-  <button
+  <MoveButton
     class.used={@is_spent}
     data-tip={if @is_spent { "Used today" } else { tip_for(tool) }}
     on.keydown.space={event.stop_propagation()}
-    on.click={
-      if event.click_count >= 2 { return }
+    on.press={
       game.use_tool(tool)
 
       // Space goes on tossing after a click. A key leaves the focus here, in case it's still held.
-      if event.click_count == 1 { Window.focus("go") }
+      if value == :by_pointer { Window.focus("go") }
     }
   >
     {tool.label}
-  </button>
+  </MoveButton>
 }
 
 // What follows a load that's over.

@@ -2,6 +2,7 @@
 import ../game
 import ../rules/season { day_count, fee_on }
 import ../rules/tools { Tool }
+import ./move_button { MoveButton }
 
 pub table description(tool: Tool) -> Str {
   :broom  => "Sweeps all of a blanket onto the one to its left. It can’t sweep blanket 1."
@@ -27,9 +28,9 @@ pub view Store() {
         }
       </dl>
     </div>
-    <button class="primary pay" on.click={if event.click_count < 2 { game.pay_fee() }}>
+    <MoveButton class="primary pay" on.press={game.pay_fee()}>
       "Pay ${fee_on(game.day).with_commas()} and dig"
-    </button>
+    </MoveButton>
   </div>
 }
 
@@ -39,13 +40,9 @@ view Ware(tool: Tool) {
 
   <li>
     <strong>"{tool.label} · ${tool.price}"</strong>
-    <button
-      class="buy-{tool.name}"
-      class.owned={@is_owned}
-      on.click={if event.click_count < 2 { game.buy(tool) }}
-    >
+    <MoveButton class="buy-{tool.name}" class.owned={@is_owned} on.press={game.buy(tool)}>
       if @is_owned { "{tool.label} owned" } else { "Buy the {tool.name}" }
-    </button>
+    </MoveButton>
     <p>"{description(tool)} Once a day."</p>
   </li>
 }
