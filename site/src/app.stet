@@ -12,7 +12,8 @@ import ./views/blankets { Cards, Ledger }
 import ./views/certificate { Certificate }
 import ./views/coach { Coach }
 import ./views/controls { Controls }
-import ./views/help { Help, Legend }
+import ./views/help { Help }
+import ./views/legend { Legend }
 import ./views/masthead { Masthead }
 import ./views/stage { Board, Stage }
 import ./views/store { Store }

@@ -11,6 +11,15 @@ pub table Tool | label: Str | price: Int {
 pub const mesh = 45
 pub const screen_capacity = 300
 
+pub fn mesh_in_words() -> Text { "{mesh / 10}.{mesh % 10} mm" }
+
+pub fn Tool.description(self) -> Text {
+  match self {
+    :broom => "Sweeps all of a blanket onto the one to its left. It can’t sweep blanket 1."
+    :screen => "Throws every grain wider than {mesh_in_words()} into the desert, from a blanket of {screen_capacity} grains at most."
+  }
+}
+
 pub type Refusal =
   | not_owned
   | day_is_over

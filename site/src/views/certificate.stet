@@ -8,9 +8,9 @@ import ../rules/grains { Grain, Mineral, count_of, weight_of }
 import ../rules/round { Assay }
 import ../rules/stars
 import ./blankets { Makeup }
-import ./controls { way_on }
 import ./rating { Stars }
 import ./unsaved { UnsavedNotice }
+import ./way_on { way_on }
 
 pub data Finding { mineral: Text, grains: Int, weight: Text }
 pub Finding is fields.Fields

@@ -6,7 +6,7 @@ import ../rules/dig { Report }
 import ../rules/diggings
 import ../rules/field { Blanket }
 import ../rules/risk
-import ../rules/tools { Refusal, Tool }
+import ../rules/tools { Refusal, Tool, mesh_in_words, screen_capacity }
 import ../rules/season as seasons { Season, fee_on }
 
 const drag_advice = "Let go to toss, or slide down to the blankets to call it off."
@@ -53,10 +53,11 @@ fn refusal_of(tool: Tool, blanket: Blanket, why: Refusal) -> Text {
     :in_the_air => "The {tool.name} has to wait until the gravel is down."
     :spent => "The {tool.name} works once a day, and you’ve used it."
     :first_blanket => "The broom can’t sweep blanket 1, since there’s no blanket to its left."
-    :too_many_grains => "The screen takes 300 grains at most, and blanket {blanket} has {count}."
+    :too_many_grains =>
+      "The screen takes {screen_capacity} grains at most, and blanket {blanket} has {count}."
 
     // The chosen blanket is never empty, so this can only be the screen's.
-    :nothing_to_move => "No grain on blanket {blanket} is wider than 4.5 mm."
+    :nothing_to_move => "No grain on blanket {blanket} is wider than {mesh_in_words()}."
   }
 }
 

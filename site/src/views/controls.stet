@@ -4,6 +4,7 @@ import ../rules/flight
 import ../rules/round { tosses_per_load }
 import ../rules/tools { Tool }
 import ./move_button { MoveButton }
+import ./way_on { way_on }
 
 pub view Controls() {
   <section
@@ -82,12 +83,6 @@ view ToolButton(tool: Tool) {
   >
     {tool.label}
   </MoveButton>
-}
-
-// What follows a load that's over.
-pub fn way_on() -> Text {
-  season = game.season else return "Dig a new load"
-  if season.is_over() { "See the account" } else { "On to day {season.day()}" }
 }
 
 // The page's own shortcuts would otherwise take the arrows from a slider.

@@ -7,9 +7,3 @@ ul { display: grid; gap: 0.7rem; margin: 1rem 0; padding: 0; list-style: none }
 strong { color: var(--gold) }
 .keys { margin-bottom: 1.2rem; color: var(--faded) }
 .keys > span { display: inline-block; margin: 0 1.5rem 0.3rem 0 }
-
-.legend { display: flex; gap: 1rem; margin: 0; color: var(--faded); font-size: 0.78rem }
-.legend span::before { content: ""; display: inline-block; width: 0.8em; height: 0.8em; margin-right: 0.4em }
-.specimen-gold::before { border-radius: 50%; background: var(--gold) }
-.specimen-pyrite::before { background: var(--pyrite) }
-.specimen-dust::before { background: var(--dust); clip-path: polygon(50% 0, 100% 100%, 0 100%) }

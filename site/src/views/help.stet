@@ -1,11 +1,9 @@
-// How to play, and which grain is which.
+// How to play.
 import widgets/dialog
 import widgets/shortcuts { KeyCaps }
-import ../game
 import ../rules/assay
 import ../rules/season { day_count, fee_on, starting_purse }
 import ../rules/tools { Tool }
-import ./store
 import ./unsaved { UnsavedNotice }
 
 pub view Help(on.close) {
@@ -52,7 +50,7 @@ pub view Help(on.close) {
     </p>
     <ul>
       for tool in Tool.all {
-        <li><strong>"{tool.label}, ${tool.price}."</strong> " {store.description(tool)}"</li>
+        <li><strong>"{tool.label}, ${tool.price}."</strong> " {tool.description()}"</li>
       }
     </ul>
     <p class="keys wide-only">
@@ -70,16 +68,4 @@ pub view Help(on.close) {
     </p>
     <button class="primary" on.click={on.close()}>"Back to the shovel"</button>
   </dialog.Dialog>
-}
-
-pub view Legend() {
-  <p class="legend">
-    if game.digging.is_dark() {
-      <span class="specimen-gold">"Gold or pyrite"</span>
-    } else {
-      <span class="specimen-gold">"Gold"</span>
-      <span class="specimen-pyrite">"Pyrite"</span>
-    }
-    <span class="specimen-dust">"Dust"</span>
-  </p>
 }

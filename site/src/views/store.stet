@@ -4,11 +4,6 @@ import ../rules/season { day_count, fee_on }
 import ../rules/tools { Tool }
 import ./move_button { MoveButton }
 
-pub table description(tool: Tool) -> Str {
-  :broom  => "Sweeps all of a blanket onto the one to its left. It can’t sweep blanket 1."
-  :screen => "Throws every grain wider than 4.5 mm into the desert, from a blanket of 300 grains at most."
-}
-
 pub view Store() {
   <div class="store">
     <hgroup>
@@ -43,6 +38,6 @@ view Ware(tool: Tool) {
     <MoveButton class="buy-{tool.name}" class.owned={@is_owned} on.press={game.buy(tool)}>
       if @is_owned { "{tool.label} owned" } else { "Buy the {tool.name}" }
     </MoveButton>
-    <p>"{description(tool)} Once a day."</p>
+    <p>"{tool.description()} Once a day."</p>
   </li>
 }
