@@ -216,7 +216,7 @@ test "nothing spills out, from a phone to a desktop" {
   }
 }
 
-const top_parts: List<Text> = ["h1", "header dl", ".tools", ".coach"]
+const top_parts: List<Text> = ["h1", "header dl", ".top-buttons", ".coach"]
 
 const camp_parts: List<Text> =
   top_parts + [".stage", ".blanket", ".desert", ".tosses", "input", ".go", ".ledger", ".legend"]
@@ -265,7 +265,7 @@ test "a season's camp, with both tools, fits the same screens" {
     tab = open_on_day_five()
     tab.resize(width, height)
     tab.click(css(".pay"))
-    expect_a_steady_fit(tab, camp_parts + [".kit button"], width, height)
+    expect_a_steady_fit(tab, camp_parts + [".tools button"], width, height)
     tab.close()
   }
 }
@@ -306,7 +306,7 @@ test "the notice of a failed save fits the same screens, and doesn't move the pi
   tab = open_on_day_five()
   tab.set_storage_full(true)
   tab.click(css(".pay"))
-  with_notice = stages_on_each_screen(tab, camp_parts + [".kit button", ".unsaved"])
+  with_notice = stages_on_each_screen(tab, camp_parts + [".tools button", ".unsaved"])
   tab.set_storage_full(false)
   toss(tab)
   expect stages_on_each_screen(tab, camp_parts) == with_notice

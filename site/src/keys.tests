@@ -75,8 +75,8 @@ test "no button in the top bar changes the round, however often its key is press
   toss(tab)
   round = css("header dd, .cards, .tosses")
   before = tab.texts(round)
-  for button in 1..=tab.count(css(".tools button")) {
-    tab.focus(css(".tools button:nth-of-type({button})"))
+  for button in 1..=tab.count(css(".top-buttons button")) {
+    tab.focus(css(".top-buttons button:nth-of-type({button})"))
     for _ in 0..3 {
       tab.press(key)
       expect tab.texts(round) == before
@@ -155,7 +155,7 @@ test "for half a second after a key closes any dialog by any button, no control 
     (shown, saved) = (tab.texts(game), tab.stored(:local, "load"))
     for key in ["enter", "space"] { tab.press(key) }
     wait(450ms)
-    for control in [".go", ".kit button:last-child", ".blanket-2:enabled", "#board .primary"] {
+    for control in [".go", ".tools button:last-child", ".blanket-2:enabled", "#board .primary"] {
       for key in ["enter", "space"] {
         if tab.count(css(control)) == 1 { tab.press_in(css(control), key) }
       }

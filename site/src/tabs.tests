@@ -201,7 +201,7 @@ const uses: List<(Situation, Use)> = [
   (:list, :click(".season button")),
   (:store, :click(".pay")),
   (:store, :click(".buy-broom")),
-  (:workday, :click(".kit button")),
+  (:workday, :click(".tools button")),
   (:workday, :key("b")),
   (:account, :click(".primary")),
 ]
@@ -247,11 +247,11 @@ test "using a page that hasn't heard of a newer game takes that up, and does not
 test "a key that's pressed during a drag does no more on such a page" {
   set_time_limit(120s)
   (saved, game) = newer_game()
-  for button in [".kit button", ".digging-mesa", ".season button"] {
+  for button in [".tools button", ".digging-mesa", ".season button"] {
     tab = open_at(:workday)
     tab.point_at(action, 600.0, 200.0)
     tab.pointer_down()
-    if button != ".kit button" { tab.press_in("Diggings", "enter") }
+    if button != ".tools button" { tab.press_in("Diggings", "enter") }
     tab.store(:local, "load", saved, is_heard: false)
     tab.press_in(css(button), "enter")
     wait(1s)

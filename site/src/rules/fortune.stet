@@ -1,4 +1,5 @@
-// What's kept between visits: the best pay from each digging.
+// The best pay for a single load from each digging. It's saved apart from the game in play
+// (bookmark.stet) and from the best season (best_season.stet).
 import json { Json }
 import ./dig { Dig }
 import ./diggings { Digging }

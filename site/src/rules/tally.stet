@@ -1,4 +1,5 @@
-// Adds up what's on each blanket. survey.stet decides how much of that the player is told.
+// Adds up what's on each blanket, and picks the one to offer next, by day and by moonlight.
+// survey.stet decides how much of that the player is told.
 import ./assay
 import ./field { Blanket, Place, blankets, place_at }
 import ./grains { Grain, total_weight, weight_of }

@@ -108,6 +108,7 @@ pub fn Trip.toss(edit self, blanket: Blanket, aim: Aim, time: F64, lucks: [Luck]
   true
 }
 
+// Only the claim above uses this. A claim can't call Dig.toss itself, since that edits the dig.
 fn tossed(take dig: Dig, blanket: Blanket, aim: Aim, time: F64, lucks: [Luck]) -> (Bool, Dig) {
   is_thrown = dig.toss(blanket, aim, time, lucks)
   (is_thrown, dig)
@@ -119,6 +120,7 @@ pub fn Trip.let_fall(edit self, seconds: F64) {
   @dig.let_fall(seconds)
 }
 
+// Only the claim above uses this. A claim can't call Dig.let_fall itself, since that edits the dig.
 fn fallen(take dig: Dig, seconds: F64) -> Dig {
   dig.let_fall(seconds)
   dig

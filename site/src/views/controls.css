@@ -19,10 +19,10 @@ input { width: 100% }
 .spent { opacity: 0.15 }
 
 .equipped { grid-template-columns: 1fr minmax(0, 15rem) minmax(0, 10rem) auto min(15rem, 24vw); column-gap: min(2rem, 2vw) }
-.kit { display: grid; grid-auto-flow: column; gap: 0.3rem }
-.kit button { min-height: 2.9rem; padding-inline: 0.6rem; border: 1px solid var(--gold); background: none; color: var(--gold) }
-.kit button:hover { background: #43301f }
-.kit .used { border: 1px dashed #8a6a44; color: var(--faded); text-decoration: line-through }
+.tools { display: grid; grid-auto-flow: column; gap: 0.3rem }
+.tools button { min-height: 2.9rem; padding-inline: 0.6rem; border: 1px solid var(--gold); background: none; color: var(--gold) }
+.tools button:hover { background: #43301f }
+.tools .used { border: 1px dashed #8a6a44; color: var(--faded); text-decoration: line-through }
 
 @media (max-width: 720px) {
   .controls { grid-template-columns: 1fr 1fr; column-gap: 1rem; padding-inline: 10px }
@@ -35,8 +35,8 @@ input { width: 100% }
   .equipped { grid-template-columns: minmax(0, 3fr) minmax(0, 4fr) auto; column-gap: 0.5rem }
   .equipped :is(.tosses, .go) { font-size: min(4.1vw, 1rem) }
   .equipped .pip { width: min(2.2vw, 13px) }
-  .kit { grid-area: 1 / 3 / 3; grid-auto-flow: row; align-self: stretch }
-  .kit button { height: auto; min-height: 0 }
+  .tools { grid-area: 1 / 3 / 3; grid-auto-flow: row; align-self: stretch }
+  .tools button { height: auto; min-height: 0 }
 }
 
 @media (max-width: 720px) and (max-height: 780px) {

@@ -40,7 +40,7 @@ pub view Controls() {
       />
     </label>
     if not game.owned_tools.is_empty() {
-      <div class="kit">
+      <div class="tools">
         for tool in game.owned_tools { <ToolButton tool={tool}/> }
       </div>
     }

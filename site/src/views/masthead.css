@@ -9,7 +9,7 @@ dl { display: flex; justify-content: space-between; gap: 3vw; margin: 0 }
 dt { color: var(--faded); font-size: 0.72rem }
 dd { margin: 0; font: 700 1rem var(--font-heading) }
 .fortune, .purse { color: var(--gold) }
-.tools { display: flex; justify-content: end }
+.top-buttons { display: flex; justify-content: end }
 
 @media (max-width: 900px) {
   header { grid-template-columns: 1fr auto; padding: 0.2rem 10px 0.4rem }

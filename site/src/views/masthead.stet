@@ -21,7 +21,7 @@ pub view Masthead(children: view()) {
         </div>
       }
     </dl>
-    <div class="tools" on.keydown={if event.key == " " { event.stop_propagation() }}>
+    <div class="top-buttons" on.keydown={if event.key == " " { event.stop_propagation() }}>
       children()
     </div>
   </header>

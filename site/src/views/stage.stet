@@ -1,4 +1,5 @@
-// The picture of the camp.
+// The middle of the page: the picture of the camp, which takes the pointer, or else the board that
+// holds the store or the account.
 import browser
 import ../game
 import ../grip
