@@ -4,7 +4,10 @@
 
 :root {
   --night: #1a120e;
+  --glow: #43301f;
+  --leather: #8a6a44;
   --paper: #f6e9cf;
+  --ink: #38261a;
   --faded: #bfa98e;
   --good: #8fe09a;
   --caution: #ff8a4c;
@@ -18,6 +21,15 @@
 body, .game { background: var(--night); color: var(--paper) }
 dialog { background: #261b15; color: var(--paper) }
 dialog h2 { font: 700 1.4rem var(--font-heading) }
+
+/* A screen's main button. It's big everywhere but in the list of diggings. */
+.gold-button { background: var(--gold); color: var(--night); font: 700 1rem var(--font-heading) }
+.big { min-height: 2.9rem; font-size: 1.15em }
+.big:hover { background: #ffdb70 }
+
+/* A tool's button, in the store or in the camp. */
+.tool-button { border: 1px solid var(--gold); background: none; color: var(--gold) }
+.tool-button:hover { background: var(--glow) }
 
 .game { display: flex; flex-direction: column; max-width: 105rem; min-height: 100dvh; margin: 0 auto }
 .game > footer { display: flex; flex-wrap: wrap; justify-content: space-between; gap: 0.25rem 1rem; padding: 0.3rem 1.25rem 0.6rem }

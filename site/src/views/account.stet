@@ -39,6 +39,8 @@ pub view Account(season: Season) {
       <data_table.Table table={@table} label="The season’s days" cards={false}/>
     </div>
     <p class="sum">"Final purse " <strong>"${season.purse.with_commas()}"</strong></p>
-    <MoveButton class="primary" on.press={game.start_season()}>"Start another season"</MoveButton>
+    <MoveButton class="primary big gold-button" on.press={game.start_season()}>
+      "Start another season"
+    </MoveButton>
   </div>
 }

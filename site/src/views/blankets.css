@@ -34,7 +34,7 @@
 
 .blanket:not(:has(.purity)) { opacity: 0.5 }
 .blanket:enabled:hover { background: #3b2b21 }
-.blanket[aria-pressed="true"] { background: #43301f; box-shadow: 0 0 0 2px var(--paper) }
+.blanket[aria-pressed="true"] { background: var(--glow); box-shadow: 0 0 0 2px var(--paper) }
 
 .name { grid-area: name; font-weight: 600 }
 .count { grid-area: count; color: var(--faded); font-size: 0.72rem }

@@ -4,10 +4,10 @@
   width: min(30rem, 100vw - 1.5rem);
   padding: 2rem;
   border-radius: 4px;
-  outline: 4px double #8a6a44;
+  outline: 4px double var(--leather);
   outline-offset: -14px;
   background: var(--paper);
-  color: #38261a;
+  color: var(--ink);
   text-align: center;
 }
 
@@ -16,7 +16,7 @@ p { margin: 0.7rem 0 0 }
 .origin { margin: 0.2rem 0 1rem; font: italic 0.95rem var(--font-heading) }
 .certificate :global(.makeup) { margin-top: 1.2rem; animation: weigh 0.9s ease-out }
 .certificate :global(:is(th, td, tr, table, div)) { background: none }
-.certificate :global(th) { border-bottom: 1px solid #8a6a44; box-shadow: none }
+.certificate :global(th) { border-bottom: 1px solid var(--leather); box-shadow: none }
 .rating { margin-top: 1.2rem; font-size: 1.9rem }
 
 .stamp {
@@ -35,7 +35,7 @@ p { margin: 0.7rem 0 0 }
 .rating, .remark, .takings { animation: appear 0.4s 1.2s backwards }
 
 footer { display: flex; flex-wrap: wrap; justify-content: center; gap: 0.6rem; margin-top: 1.3rem }
-button { border: 1px solid #8a6a44; background: none; color: inherit }
+button { border: 1px solid var(--leather); background: none; color: inherit }
 button:hover { background: #fff8 }
 .onward { background: var(--gold); font-weight: 700 }
 

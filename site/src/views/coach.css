@@ -6,7 +6,7 @@
   margin: 0;
   padding: 0 0.75rem;
   background: var(--paper);
-  color: #38261a;
+  color: var(--ink);
   font-size: 0.95rem;
   line-height: 1.2;
   text-align: center;

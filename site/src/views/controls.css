@@ -9,8 +9,7 @@
 label { gap: 0; color: var(--faded); font-size: 0.78rem }
 input { width: 100% }
 
-.go { min-height: 2.9rem; background: var(--gold); color: var(--night); font: 700 1.1rem var(--font-heading) }
-.go:hover { background: #ffdb70 }
+.go { font-size: 1.1rem }
 .go[aria-disabled="true"] { opacity: 0.45 }
 
 .tosses { display: grid; gap: 0.3rem; font: 700 1.05rem var(--font-heading) }
@@ -20,9 +19,8 @@ input { width: 100% }
 
 .equipped { grid-template-columns: 1fr minmax(0, 15rem) minmax(0, 10rem) auto min(15rem, 24vw); column-gap: min(2rem, 2vw) }
 .tools { display: grid; grid-auto-flow: column; gap: 0.3rem }
-.tools button { min-height: 2.9rem; padding-inline: 0.6rem; border: 1px solid var(--gold); background: none; color: var(--gold) }
-.tools button:hover { background: #43301f }
-.tools .used { border: 1px dashed #8a6a44; color: var(--faded); text-decoration: line-through }
+.tools button { min-height: 2.9rem; padding-inline: 0.6rem }
+.tools .used { border: 1px dashed var(--leather); color: var(--faded); text-decoration: line-through }
 
 @media (max-width: 720px) {
   .controls { grid-template-columns: 1fr 1fr; column-gap: 1rem; padding-inline: 10px }

@@ -47,7 +47,7 @@ pub view Controls() {
     // This isn't disabled during a toss, since it would lose the keyboard's focus.
     <MoveButton
       id="go"
-      class="primary go"
+      class="primary big gold-button go"
       aria-disabled={game.phase == :flying}
       on.press={game.proceed()}
     >
@@ -71,6 +71,7 @@ view ToolButton(tool: Tool) {
   live is_spent = game.spent_tools.has(tool)
 
   <MoveButton
+    class="tool-button"
     class.used={@is_spent}
     data-tip={if @is_spent { "Used today" } else { tip_for(tool) }}
     on.keydown.space={event.stop_propagation()}

@@ -7,8 +7,6 @@ canvas { position: absolute; inset: 0; width: 100%; height: 100% }
 .between-days { position: relative; flex: 1; display: grid; grid-area: 3 / 1 / -1 / -1; grid-template-columns: minmax(0, 1fr); place-items: center; padding: 6px }
 
 section { position: relative; width: min(34rem, 100%); padding: 1.3em 1.5em; border-radius: 14px; outline: none; background: #261b15f2; font-size: 0.95rem; line-height: 1.3 }
-section :global(.primary) { min-height: 2.9rem; background: var(--gold); color: var(--night); font: 700 1.15em var(--font-heading) }
-section :global(.primary:hover) { background: #ffdb70 }
 
 @media (max-width: 480px), (max-height: 640px) {
   section { padding: 0.8em; font-size: 0.8rem }

@@ -8,8 +8,6 @@ ul { display: grid; gap: 0.5em; margin: 0; padding: 0; list-style: none }
 li { display: grid; grid-template-columns: 1fr auto; align-items: center; gap: 0.3em; margin: 0; padding: 0.5em 0.8em; border-radius: 10px; background: #36271e }
 li p { grid-column: 1 / -1 }
 strong, dd { font: 700 1.05em var(--font-heading) }
-li button { border: 1px solid var(--gold); background: none; color: var(--gold) }
-li button:hover { background: #43301f }
 li .owned { border-color: transparent; box-shadow: none; color: var(--good) }
 
 .fees { display: grid; grid-template-columns: repeat(5, 1fr); gap: 0; margin: 0 }

@@ -23,7 +23,7 @@ pub view Store() {
         }
       </dl>
     </div>
-    <MoveButton class="primary pay" on.press={game.pay_fee()}>
+    <MoveButton class="primary big gold-button pay" on.press={game.pay_fee()}>
       "Pay ${fee_on(game.day).with_commas()} and dig"
     </MoveButton>
   </div>
@@ -35,7 +35,11 @@ view Ware(tool: Tool) {
 
   <li>
     <strong>"{tool.label} · ${tool.price}"</strong>
-    <MoveButton class="buy-{tool.name}" class.owned={@is_owned} on.press={game.buy(tool)}>
+    <MoveButton
+      class="tool-button buy-{tool.name}"
+      class.owned={@is_owned}
+      on.press={game.buy(tool)}
+    >
       if @is_owned { "{tool.label} owned" } else { "Buy the {tool.name}" }
     </MoveButton>
     <p>"{tool.description()} Once a day."</p>

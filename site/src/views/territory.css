@@ -6,10 +6,9 @@ ul { display: grid; gap: 0.5rem; margin: 1rem 0; padding: 0; list-style: none }
 li { margin: 0 }
 footer { display: flex; align-items: center; justify-content: space-between; gap: 1rem; color: var(--faded) }
 
-.season { display: flex; flex-wrap: wrap; align-items: center; gap: 0.5rem 1rem; margin-top: 1rem; padding: 0.65rem 1rem; border: 1px solid #8a6a44; border-radius: 10px }
+.season { display: flex; flex-wrap: wrap; align-items: center; gap: 0.5rem 1rem; margin-top: 1rem; padding: 0.65rem 1rem; border: 1px solid var(--leather); border-radius: 10px }
 .season p { flex: 1 1 12rem; margin: 0 }
 .best-season { display: block; color: var(--gold) }
-.season button { background: var(--gold); color: var(--night); font: 700 1rem var(--font-heading) }
 
 .digging {
   display: grid;

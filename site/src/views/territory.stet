@@ -25,7 +25,7 @@ pub view Territory(on.close) {
         }
       </p>
       <button
-        class="primary"
+        class="primary gold-button"
         on.click={
           game.start_season()
           on.close()
