@@ -4,7 +4,8 @@ import ./helpers {
 }
 import ./rules/diggings { Digging }
 import ./rules/layouts { fines, gold_worth }
-import ./season_helpers { advice, dig_up, earn, open_on_day_five, open_season }
+import ./season_helpers { advice, open_season }
+import ./skip_ahead { dig_up, earn, open_on_day_five }
 
 with test_tabs
 

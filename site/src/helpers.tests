@@ -82,13 +82,3 @@ pub fn play_eight_tosses(tab: BrowserTab, digging: Digging = Digging.flat) {
     toss(tab)
   }
 }
-
-// Leaves nearly the whole load on blanket 1 with no tosses left, by editing the save.
-pub fn skip_to_the_sale(tab: BrowserTab) {
-  aim(tab, 240, 50)
-  tab.click(css(".go"))
-  saved = tab.stored(:local, "load") else panic("nothing was saved")
-  tab.store(:local, "load", saved.replace(`"tosses_made":1`, `"tosses_made":8`))
-  tab.reload()
-  tab.click(css(".blanket-1"))
-}

@@ -1,7 +1,7 @@
 import test_tabs { BrowserTab, css, wait }
-import ./helpers { action, aim_of, dig_at, numbers, open_game, open_stage, skip_to_the_sale, toss }
+import ./helpers { action, aim_of, dig_at, numbers, open_game, open_stage, toss }
 import ./rules/layouts { gold_worth, several }
-import ./season_helpers { dig_up, open_on_day_five }
+import ./skip_ahead { dig_up, open_on_day_five, skip_to_the_sale }
 
 with test_tabs
 

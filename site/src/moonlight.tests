@@ -4,7 +4,7 @@ import ./helpers { aim, dig_at, numbers, open_game, open_with_a_clean_toss, reco
 import ./rules/diggings { Digging }
 import ./rules/grains { Grain, Mineral }
 import ./rules/layouts { several }
-import ./season_helpers { dig_up, open_on_day_five }
+import ./skip_ahead { dig_up, open_on_day_five }
 
 with test_tabs
 

@@ -1,12 +1,12 @@
 // A season with several tabs, full storage or a damaged save.
 import json
 import test_tabs { BrowserTab, css, role, wait }
-import ./helpers { dig_at, numbers, open_game, unsaved_notice }
+import ./helpers { dig_at, open_game, unsaved_notice }
 import ./rules/layouts { gold_worth }
 import ./season_helpers {
-  best_season, dig_up, earn, masthead, open_on_day_five, open_season, purse, start_season,
-  throw_it_all_away,
+  best_season, masthead, open_season, purse, start_season, throw_it_all_away,
 }
+import ./skip_ahead { dig_up, earn, open_on_day_five }
 
 with test_tabs
 

@@ -1,8 +1,9 @@
 // A page whose game has been saved over by another tab, or by a later visit.
 import random
 import test_tabs { BrowserTab, css, open_tab, wait }
-import ./helpers { action, aim, aim_of, dig_at, open_game, skip_to_the_sale, toss, unsaved_notice }
+import ./helpers { action, aim, aim_of, dig_at, open_game, toss, unsaved_notice }
 import ./season_helpers { advice, masthead, open_season, purse, start_season, throw_it_all_away }
+import ./skip_ahead { skip_to_the_sale }
 
 with test_tabs
 

@@ -1,11 +1,10 @@
 // The warning before a toss that may spoil a good blanket.
-import json
 import test_tabs { BrowserTab, css, wait }
 import ./helpers { action, aim, aim_of, open_game, open_stage }
-import ./rules/diggings { Digging }
 import ./rules/grains { Grain }
-import ./rules/layouts { gold, lay_out, pyrite, several }
-import ./season_helpers { advice, dig_up, open_season }
+import ./rules/layouts { gold, pyrite, several }
+import ./season_helpers { advice, open_season }
+import ./skip_ahead { dig_up, resume_load }
 
 with test_tabs
 
@@ -15,27 +14,6 @@ const usual_advice =
   "Blanket 2 would fetch $60. Toss another so that its gold lands there and its pyrite flies past."
 
 const gold_and_pyrite: List<List<Grain>> = [[], gold(4), [], pyrite(7)]
-
-// Resumes a single load that has these piles on its blankets, and this aim for a low toss.
-fn resume(
-  tab: BrowserTab,
-  piles: [List<Grain>],
-  stand: Int = 385,
-  digging: Digging = Digging.flat,
-  tosses: Int = 1,
-) {
-  saved = `{"half_sorted":{"digging":"`
-    + digging.name
-    + `","tosses_made":`
-    + "{tosses}"
-    + `,"aim":{"stand":`
-    + "{stand}"
-    + `,"height":50},"positions":`
-    + json.encode(lay_out(digging, piles))
-    + `}}`
-  tab.store(:local, "load", saved)
-  tab.reload()
-}
 
 // What each card says of its blanket, as in "2 At risk".
 fn marks(tab: BrowserTab) -> List<Text> {
@@ -51,7 +29,7 @@ fn marks(tab: BrowserTab) -> List<Text> {
 
 test "the card and the advice warn of a blanket at risk, and follow the aim and the choice" {
   tab = open_game()
-  resume(tab, gold_and_pyrite, stand: 835)
+  resume_load(tab, gold_and_pyrite, stand: 835)
   saved = tab.stored(:local, "load")
   tab.press("4")
   aim(tab, 385, 50)
@@ -69,18 +47,18 @@ test "the card and the advice warn of a blanket at risk, and follow the aim and 
 
 test "the warning goes by the digging's posted purity" {
   tab = open_game()
-  resume(tab, [[], gold(4), [], pyrite(1)])
+  resume_load(tab, [[], gold(4), [], pyrite(1)])
   expect marks(tab) == ["2 Passes"] and advice(tab) == usual_advice
-  resume(tab, [[], gold(4), [], pyrite(1)], stand: 380, digging: :mesa)
+  resume_load(tab, [[], gold(4), [], pyrite(1)], stand: 380, digging: :mesa)
   expect marks(tab) == ["2 At risk"] and advice(tab) == warning
 }
 
 test "there's no warning if enough gold lands too, or of a blanket that wouldn't pass" {
   tab = open_game()
-  resume(tab, [[], gold(1), [], pyrite(1) + gold(4)])
+  resume_load(tab, [[], gold(1), [], pyrite(1) + gold(4)])
   tab.press("4")
   expect marks(tab) == ["2 Passes", "4 Passes"] and advice(tab).starts_with("Blanket 4 would fetch")
-  resume(tab, [[], gold(4) + pyrite(3), [], pyrite(4)])
+  resume_load(tab, [[], gold(4) + pyrite(3), [], pyrite(4)])
   tab.press("4")
   expect marks(tab).is_empty() and advice(tab).starts_with("No blanket is 70% pure yet.")
 }
@@ -88,7 +66,7 @@ test "there's no warning if enough gold lands too, or of a blanket that wouldn't
 test "every blanket at risk is marked, and the advice names the dearest" {
   (on_second, named) = each((3, 3), (4, 2))
   tab = open_game()
-  resume(tab, [[], gold(on_second), gold(4), [], pyrite(7)], stand: 455)
+  resume_load(tab, [[], gold(on_second), gold(4), [], pyrite(7)], stand: 455)
   tab.press("5")
   expect marks(tab) == ["2 At risk", "3 At risk"]
   expect advice(tab) == "This toss may spoil blanket {named}, which would fetch $60 now."
@@ -97,7 +75,7 @@ test "every blanket at risk is marked, and the advice names the dearest" {
 // From here, the pyrite comes down on blanket 2 in a lull, and flies past it in a gust.
 test "the warning comes and goes with the wind, on the card and in the advice together" {
   tab = open_game()
-  resume(tab, [[], gold(4), [], pyrite(4)], digging: :pass)
+  resume_load(tab, [[], gold(4), [], pyrite(4)], digging: :pass)
   aim(tab, 200, 200)
   var seen = Set<Text>()
   for _ in 0..30 {
@@ -112,7 +90,7 @@ test "the warning comes and goes with the wind, on the card and in the advice to
 
 test "a drag is warned of, and calling it off takes the warning away" {
   (tab, stage) = open_stage()
-  resume(tab, gold_and_pyrite, stand: 835)
+  resume_load(tab, gold_and_pyrite, stand: 835)
   saved = tab.stored(:local, "load")
   tab.point_at(action, 800.0, 200.0)
   tab.pointer_down()
@@ -128,7 +106,7 @@ test "a drag is warned of, and calling it off takes the warning away" {
 
 test "a toss that's warned of is made at once, and there's no warning while it's in the air" {
   tab = open_game()
-  resume(tab, gold_and_pyrite)
+  resume_load(tab, gold_and_pyrite)
   expect advice(tab) == warning
   tab.click("Toss blanket 4")
   expect tab.is_visible("6 tosses left") and marks(tab) == ["2 Passes"]
@@ -142,7 +120,7 @@ test "a toss that's warned of is made at once, and there's no warning while it's
 
 test "there's no warning after the eighth toss" {
   tab = open_game()
-  resume(tab, gold_and_pyrite, tosses: 8)
+  resume_load(tab, gold_and_pyrite, tosses: 8)
   tab.press("4")
   expect aim_of(tab) == "385, 50" and marks(tab) == ["2 Passes"]
   expect advice(tab)
@@ -168,9 +146,9 @@ test "a tool's news stays, with the warning after it" {
 test "moonlight hides the warning that the same piles get by day" {
   piles: List<List<Grain>> = [[], gold(4), [], pyrite(3) + several(3, :dust, 40)]
   tab = open_game()
-  resume(tab, piles, digging: :mesa)
+  resume_load(tab, piles, digging: :mesa)
   expect marks(tab) == ["2 At risk"] and advice(tab) == warning
-  resume(tab, piles, digging: :wash)
+  resume_load(tab, piles, digging: :wash)
   expect tab.is_visible("Toss blanket 4") and marks(tab).is_empty()
   expect advice(tab).starts_with("Real gold is small")
 }

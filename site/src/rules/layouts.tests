@@ -1,7 +1,10 @@
-// Loads that are laid out by hand, as a position for each grain.
+// Loads that are laid out by hand, and trips that skip ahead to them.
+import ./dig { Dig }
 import ./diggings { Digging }
 import ./field { Blanket }
 import ./grains { Grain, Mineral }
+import ./round { TossCount }
+import ./trip as trips { Trip }
 
 const desert = 2000
 
@@ -30,6 +33,13 @@ pub fn lay_out(digging: Digging, piles: [List<Grain>]) -> List<Int> {
   positions
 }
 
+// Skips some of the load's tosses, which leave these piles on the blankets.
+pub fn sort_into(edit trip: Trip, piles: [List<Grain>], tosses: TossCount = 8) {
+  digging = trip.dig.digging
+  dig = Dig.resumed(digging, lay_out(digging, piles), tosses) else panic("the layout doesn't fit")
+  trip = Trip.resumed(dig, trip.season) else panic("the day isn't under way")
+}
+
 // The load's grains of 4.5 millimeters or less.
 pub fn fines(digging: Digging) -> List<Grain> { digging.load().filter(grain => grain.size <= 45) }
 
@@ -53,4 +63,9 @@ pub fn gold_worth(digging: Digging, dollars: Int) -> List<Grain> {
   }
 
   panic("no pile was found with that worth")
+}
+
+// A pile that would fetch this pay. With no pay, it's a grain of dust, which is rejected.
+pub fn pile_for(digging: Digging, pay: Int) -> List<Grain> {
+  if pay == 0 { several(1, :dust, 14) } else { gold_worth(digging, pay) }
 }

@@ -1,18 +1,8 @@
 import ./flight { opening_aim }
-import ./grains { Grain }
-import ./layouts { gold_worth, lay_out, lumpy_gold, several }
+import ./layouts { lumpy_gold, pile_for, several, sort_into }
 
-// Skips the day's eight tosses, which leave these piles on the blankets.
-fn sort_into(edit trip: Trip, piles: [List<Grain>]) {
-  digging = trip.dig.digging
-  dig = Dig.resumed(digging, lay_out(digging, piles), 8) else panic("the layout doesn't fit")
-  trip = Trip.resumed(dig, trip.season) else panic("the day isn't under way")
-}
-
-// With no pay, the blanket is a grain of dust, which is rejected.
 fn earn(edit trip: Trip, pay: Int) {
-  pile = if pay == 0 { several(1, :dust, 14) } else { gold_worth(trip.dig.digging, pay) }
-  sort_into(edit trip, [pile])
+  sort_into(edit trip, [pile_for(trip.dig.digging, pay)])
   expect trip.sell(1) and not trip.sell(1)
 }
 

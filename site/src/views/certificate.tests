@@ -1,7 +1,8 @@
 import test_tabs { BrowserTab, css, wait }
 import ../helpers { aim, numbers, open_game, play_eight_tosses, screens, toss }
-import ../rules/layouts { gold_worth, several }
-import ../season_helpers { dig_up, open_season }
+import ../rules/layouts { pile_for }
+import ../season_helpers { open_season }
+import ../skip_ahead { dig_up }
 
 with test_tabs
 
@@ -119,7 +120,7 @@ test "either verdict of a season's day is in view too" {
   set_time_limit(120s)
   tab = open_season()
   (pay, is_storage_full) = each((500, false), (0, false), (500, true))
-  dig_up(tab, [if pay == 0 { several(1, :dust, 14) } else { gold_worth(:flat, pay) }])
+  dig_up(tab, [pile_for(:flat, pay)])
   tab.set_storage_full(is_storage_full)
   tab.click("Assay blanket 1")
   wait(2s)

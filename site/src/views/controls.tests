@@ -2,7 +2,8 @@
 import test_tabs { BrowserTab, css, wait }
 import ../helpers { action, aim, aim_of, numbers, open_game, toss }
 import ../rules/layouts { fines, lumpy_gold, several }
-import ../season_helpers { advice, best_season, dig_up, earn, open_on_day_five, open_season, purse }
+import ../season_helpers { advice, best_season, open_season, purse }
+import ../skip_ahead { dig_up, earn, open_on_day_five }
 
 with test_tabs
 

@@ -5,7 +5,7 @@ import ../picture/gravel { resting_y }
 import ../rules/dig { Dig }
 import ../rules/diggings { Digging }
 import ../rules/layouts { lay_out, several }
-import ../season_helpers { dig_up, open_on_day_five }
+import ../skip_ahead { dig_up, open_on_day_five }
 
 with test_tabs
 

@@ -1,6 +1,7 @@
 import test_tabs { css, wait }
 import ../helpers { aim_of, dig_at, numbers }
-import ../season_helpers { advice, earn, masthead, open_season, purse, sell_for, throw_it_all_away }
+import ../season_helpers { advice, masthead, open_season, purse, throw_it_all_away }
+import ../skip_ahead { earn, sell_for }
 
 with test_tabs
 

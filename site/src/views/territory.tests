@@ -1,6 +1,5 @@
 import test_tabs { css }
 import ../helpers { aim, dig_at, numbers, open_game, play_eight_tosses, records, toss }
-import ../rules/diggings { Digging }
 
 with test_tabs
 
