@@ -1,10 +1,10 @@
 import test_tabs { BoundingBox, BrowserTab, css, wait }
 import ./helpers {
-  aim, dig_at, numbers, open_game, open_with_a_clean_toss, screens, toss, unsaved_notice,
+  advice, aim, dig_at, numbers, open_game, open_with_a_clean_toss, screens, toss, unsaved_notice,
 }
 import ./rules/diggings { Digging }
 import ./rules/layouts { fines, gold_worth }
-import ./season_helpers { advice, open_season }
+import ./season_helpers { open_season }
 import ./skip_ahead { dig_up, earn, open_on_day_five }
 
 with test_tabs

@@ -1,6 +1,6 @@
 import random
 import test_tabs { BrowserTab, css, wait }
-import ./helpers { action, aim, aim_of, numbers, open_game, open_stage, toss }
+import ./helpers { action, aim, aim_of, numbers, open_game, open_stage, toss, wait_for_the_landing }
 import ./season_helpers { open_season, purse }
 
 with test_tabs
@@ -81,7 +81,7 @@ test "however a drag ends, its aim is kept if it made a toss, and is otherwise p
   wait(1s)
   if tosses_by_key { tab.press("space") }
   end_the_drag(tab, stage, ending)
-  while tab.is_visible("In the air…") { wait(500ms) }
+  wait_for_the_landing(tab)
   if tosses_by_key or ending == :let_go {
     expect aim_of(tab) == "400, 230" and tab.is_visible("7 tosses left")
   } else {

@@ -29,10 +29,14 @@ pub fn aim(tab: BrowserTab, stand: Int, height: Int) {
 
 pub fn aim_of(tab: BrowserTab) -> Text { "{tab.value("Where to stand")}, {tab.value("How high")}" }
 
+pub fn wait_for_the_landing(tab: BrowserTab) {
+  while tab.is_visible("In the air…") { wait(500ms) }
+}
+
 // Tosses the chosen blanket, and waits for it to land.
 pub fn toss(tab: BrowserTab) {
   tab.click(css(".go"))
-  while tab.is_visible("In the air…") { wait(500ms) }
+  wait_for_the_landing(tab)
 }
 
 // The digits of each match, so that "$1,223 in gold" reads as 1223.
@@ -41,6 +45,16 @@ pub fn numbers(tab: BrowserTab, selector: Str) -> List<Int> {
     text.bytes.filter(byte => byte.is_digit()).utf8_lossy().to_int() else panic("no number")
   })
 }
+
+// The game that's on screen. This leaves out the advice and which blankets are at risk, since those
+// follow the wind, and each tab and each reload has its own.
+pub fn game_of(tab: BrowserTab) -> List<Text> {
+  figures = css("header dd, .count, .purity, .worth, .tosses, .controls button, .ledger, #board")
+  aims = if tab.count(css(".controls")) == 0 { "" } else { aim_of(tab) }
+  tab.texts(figures) + tab.texts(css(".passes .name, .used")) + [aims]
+}
+
+pub fn advice(tab: BrowserTab) -> Text { tab.texts(css(".coach"))[0] }
 
 pub const action = css("#action")
 
@@ -53,13 +67,15 @@ pub fn open_stage() -> (BrowserTab, Frame) {
   (tab, Frame.fitting(size.width, size.height))
 }
 
-// Each digging's best pay, as the list of diggings shows it.
-pub fn records(tab: BrowserTab) -> List<Text> {
+fn look_in_the_list(tab: BrowserTab, selector: Str) -> List<Text> {
   tab.click("Diggings")
-  shown = tab.texts(css(".record"))
+  shown = tab.texts(css(selector))
   tab.click("Stay here")
   shown
 }
+
+pub fn records(tab: BrowserTab) -> List<Text> { look_in_the_list(tab, ".record") }
+pub fn best_season(tab: BrowserTab) -> List<Text> { look_in_the_list(tab, ".best-season") }
 
 // The opening toss usually leaves blanket 1 pure enough, but one unlucky lump can spoil it. So this
 // digs again until it does.

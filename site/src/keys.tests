@@ -1,5 +1,5 @@
 import test_tabs { BrowserTab, css, wait }
-import ./helpers { action, aim_of, dig_at, numbers, open_game, open_stage, toss }
+import ./helpers { action, aim_of, dig_at, game_of, numbers, open_game, open_stage, toss }
 import ./rules/layouts { gold_worth, several }
 import ./skip_ahead { dig_up, open_on_day_five, skip_to_the_sale }
 
@@ -73,13 +73,12 @@ test "no button in the top bar changes the round, however often its key is press
   tab = open_game()
   dig_at(tab, :mesa)
   toss(tab)
-  round = css("header dd, .cards, .tosses")
-  before = tab.texts(round)
+  before = game_of(tab)
   for button in 1..=tab.count(css(".top-buttons button")) {
     tab.focus(css(".top-buttons button:nth-of-type({button})"))
     for _ in 0..3 {
       tab.press(key)
-      expect tab.texts(round) == before
+      expect game_of(tab) == before
     }
 
     tab.press("escape")
@@ -151,8 +150,7 @@ test "for half a second after a key closes any dialog by any button, no control 
     if i > 0 { tab.click("Diggings") }
     tab.press_in(css("dialog button", text: closer), closing_key)
     expect tab.count(css("dialog")) == 0
-    game = css("header dd, .tosses, .go, .count, #board")
-    (shown, saved) = (tab.texts(game), tab.stored(:local, "load"))
+    (shown, saved) = (game_of(tab), tab.stored(:local, "load"))
     for key in ["enter", "space"] { tab.press(key) }
     wait(450ms)
     for control in [".go", ".tools button:last-child", ".blanket-2:enabled", "#board .primary"] {
@@ -161,7 +159,7 @@ test "for half a second after a key closes any dialog by any button, no control 
       }
     }
 
-    expect (closer, tab.texts(game)) == (closer, shown) and tab.stored(:local, "load") == saved
+    expect (closer, game_of(tab)) == (closer, shown) and tab.stored(:local, "load") == saved
   }
 }
 

@@ -1,11 +1,9 @@
 // A season with several tabs, full storage or a damaged save.
 import json
-import test_tabs { BrowserTab, css, role, wait }
-import ./helpers { dig_at, open_game, unsaved_notice }
+import test_tabs { BrowserTab, css, role }
+import ./helpers { best_season, dig_at, open_game, unsaved_notice, wait_for_the_landing }
 import ./rules/layouts { gold_worth }
-import ./season_helpers {
-  best_season, masthead, open_season, purse, start_season, throw_it_all_away,
-}
+import ./season_helpers { masthead, open_season, purse, start_season, throw_it_all_away }
 import ./skip_ahead { dig_up, earn, open_on_day_five }
 
 with test_tabs
@@ -126,7 +124,7 @@ fn fail_to_save(move: Move) -> BrowserTab {
   }
 
   // The browser asks about a load until its last grain is down.
-  while tab.is_visible("In the air…") { wait(500ms) }
+  wait_for_the_landing(tab)
   tab
 }
 

@@ -13,18 +13,10 @@ pub fn open_season() -> BrowserTab {
   tab
 }
 
-pub fn best_season(tab: BrowserTab) -> List<Text> {
-  tab.click("Diggings")
-  shown = tab.texts(css(".best-season"))
-  tab.click("Stay here")
-  shown
-}
-
 // The digging, its posted purity, and then either the fortune or the day and the purse.
 pub fn masthead(tab: BrowserTab) -> Text { tab.texts(css("header dd")).join(" | ") }
 
 pub fn purse(tab: BrowserTab) -> Int { numbers(tab, ".purse")[0] }
-pub fn advice(tab: BrowserTab) -> Text { tab.texts(css(".coach"))[0] }
 
 pub fn throw_it_all_away(tab: BrowserTab) {
   aim(tab, 1040, 500)

@@ -1,21 +1,18 @@
 // A page whose game has been saved over by another tab, or by a later visit.
 import random
 import test_tabs { BrowserTab, css, open_tab, wait }
-import ./helpers { action, aim, aim_of, dig_at, open_game, toss, unsaved_notice }
-import ./season_helpers { advice, masthead, open_season, purse, start_season, throw_it_all_away }
+import ./helpers {
+  action, advice, aim, aim_of, dig_at, game_of, open_game, toss, unsaved_notice,
+  wait_for_the_landing,
+}
+import ./season_helpers { masthead, open_season, purse, start_season, throw_it_all_away }
 import ./skip_ahead { skip_to_the_sale }
 
 with test_tabs
 
-// This leaves out the advice and the cards' marks, since each page has its own wind.
-fn game_of(tab: BrowserTab) -> List<Text> {
-  aims = if tab.count(css(".controls")) == 0 { "" } else { aim_of(tab) }
-  tab.texts(css("header dd, .count, .purity, .worth, .tosses, .go, .used, #board")) + [aims]
-}
-
 fn bust_and_move_on(tab: BrowserTab) {
   throw_it_all_away(tab)
-  while tab.is_visible("In the air…") { wait(500ms) }
+  wait_for_the_landing(tab)
   tab.click(css(".go"))
 }
 

@@ -1,9 +1,9 @@
 // The warning before a toss that may spoil a good blanket.
 import test_tabs { BrowserTab, css, wait }
-import ./helpers { action, aim, aim_of, open_game, open_stage }
+import ./helpers { action, advice, aim, aim_of, open_game, open_stage }
 import ./rules/grains { Grain }
 import ./rules/layouts { gold, pyrite, several }
-import ./season_helpers { advice, open_season }
+import ./season_helpers { open_season }
 import ./skip_ahead { dig_up, resume_load }
 
 with test_tabs

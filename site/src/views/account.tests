@@ -1,8 +1,6 @@
 import test_tabs { BrowserTab, css, wait }
-import ../helpers { open_game, records }
-import ../season_helpers {
-  advice, best_season, masthead, open_season, purse, start_season, throw_it_all_away,
-}
+import ../helpers { advice, best_season, open_game, records }
+import ../season_helpers { masthead, open_season, purse, start_season, throw_it_all_away }
 import ../skip_ahead { earn }
 
 with test_tabs

@@ -1,8 +1,8 @@
 // Using a season's tools.
 import test_tabs { BrowserTab, css, wait }
-import ../helpers { action, aim, aim_of, numbers, open_game, toss }
+import ../helpers { action, advice, aim, aim_of, best_season, game_of, numbers, open_game, toss }
 import ../rules/layouts { fines, lumpy_gold, several }
-import ../season_helpers { advice, best_season, open_season, purse }
+import ../season_helpers { open_season, purse }
 import ../skip_ahead { dig_up, earn, open_on_day_five }
 
 with test_tabs
@@ -32,12 +32,11 @@ test "the broom sweeps one blanket to the left, costs no toss, and stays spent a
   expect counts(tab) == [was[0], was[1], was[2] + was[3], 0, was[4], was[5], was[6]]
   expect tab.is_visible("7 tosses left") and tab.is_visible("Toss blanket 2")
 
-  figures = css("header dd, .cards, .controls, .ledger")
-  before = tab.texts(figures)
+  before = game_of(tab)
   tab.reload()
   tab.click("Broom")
   expect advice(tab) == "The broom works once a day, and you’ve used it."
-  expect tab.texts(figures) == before
+  expect game_of(tab) == before
 }
 
 test "the screen makes a blanket pass after the eighth toss, and the assayer pays for it" {
@@ -125,9 +124,9 @@ test "a tool's key calls off a drag, so that letting go doesn't toss another bla
 test "the tools' keys do nothing to a single load" {
   tab = open_game()
   toss(tab)
-  before = tab.texts(css(".coach, .cards"))
+  before = tab.screen()
   for key in ["b", "s"] { tab.press(key) }
-  expect tab.texts(css(".coach, .cards")) == before
+  expect tab.screen() == before
 }
 
 fn tips(tab: BrowserTab) -> List<Text?> {

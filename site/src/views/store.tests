@@ -1,6 +1,6 @@
 import test_tabs { css, wait }
-import ../helpers { aim_of, dig_at, numbers }
-import ../season_helpers { advice, masthead, open_season, purse, throw_it_all_away }
+import ../helpers { advice, aim_of, dig_at, numbers }
+import ../season_helpers { masthead, open_season, purse, throw_it_all_away }
 import ../skip_ahead { earn, sell_for }
 
 with test_tabs

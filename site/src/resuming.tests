@@ -1,14 +1,11 @@
 // Leaving the page, and coming back to it.
 import json
 import test_tabs { BrowserTab, css, wait }
-import ./helpers { aim_of, dig_at, numbers, open_game, play_eight_tosses }
-import ./season_helpers { best_season }
+import ./helpers {
+  aim, aim_of, best_season, dig_at, game_of, numbers, open_game, play_eight_tosses, toss,
+}
 
 with test_tabs
-
-fn reading_of(tab: BrowserTab) -> List<Text> {
-  tab.texts(css("header dd, .coach, .cards, .tosses, .go, .ledger")) + [aim_of(tab)]
-}
 
 fn expect_a_fresh_load(tab: BrowserTab, title: Str, grains: Int) {
   expect tab.texts(css("header dd"))[0] == title and tab.is_visible("8 tosses left")
@@ -19,13 +16,13 @@ fn expect_a_fresh_load(tab: BrowserTab, title: Str, grains: Int) {
 test "a reload resumes the load, with the last toss's aim and the blanket that was offered" {
   tab = open_game()
   dig_at(tab, :mesa)
-  helpers.aim(tab, 150, 400)
-  for _ in 0..2 { helpers.toss(tab) }
-  before = reading_of(tab)
-  helpers.aim(tab, 600, 100)
+  aim(tab, 150, 400)
+  for _ in 0..2 { toss(tab) }
+  before = game_of(tab)
+  aim(tab, 600, 100)
   tab.click(css(".blanket-5"))
   tab.reload()
-  expect reading_of(tab) == before and tab.browser_messages().is_empty()
+  expect game_of(tab) == before and tab.browser_messages().is_empty()
   expect tab.texts(css("header dd"))[0] == "Miser’s Mesa" and tab.is_visible("6 tosses left")
   expect aim_of(tab) == "150, 400" and numbers(tab, ".cards .count").sum() == 680
 }
@@ -35,9 +32,9 @@ test "a toss that's left in the air is found landed, just where it was headed" {
   tab.click("Toss blanket 1")
   other = open_game()
   expect tab.is_visible("In the air…") and not other.is_visible("In the air…")
-  found = reading_of(other)
+  found = game_of(other)
   wait(5s)
-  expect reading_of(tab) == found
+  expect game_of(tab) == found
 }
 
 test "a reload in the middle of a toss doesn't give it back, and another changes nothing" {
@@ -48,15 +45,15 @@ test "a reload in the middle of a toss doesn't give it back, and another changes
   tab.reload()
   expect tab.is_visible("7 tosses left") and not tab.has_text(css(".ledger"), "in the air")
   expect numbers(tab, ".cards .count").sum() == 550
-  before = reading_of(tab)
+  before = game_of(tab)
   tab.reload()
-  expect reading_of(tab) == before
+  expect game_of(tab) == before
 }
 
 test "a toss that will lose every grain leaves a fresh load at the same digging" {
   tab = open_game()
   dig_at(tab, :gulch)
-  helpers.aim(tab, 1040, 500)
+  aim(tab, 1040, 500)
   tab.click("Toss blanket 1")
   wait(each(1s, 6s))
   tab.reload()
@@ -81,9 +78,9 @@ test "a resumed load is assayed as its card promised, and only once" {
 
 test "a new load replaces the saved one before its first toss" {
   tab = open_game()
-  helpers.toss(tab)
+  toss(tab)
   dig_at(tab, :pass)
-  helpers.aim(tab, 600, 100)
+  aim(tab, 600, 100)
   tab.reload()
   expect_a_fresh_load(tab, "Widow’s Pass", 640)
 }
@@ -97,25 +94,25 @@ test "two tabs share one load, even while its toss is in the air" {
 
   // The first tab's toss would land after the second's.
   first.click("Toss blanket 1")
-  helpers.aim(second, 690, 50)
+  aim(second, 690, 50)
   second.click(css(".go"))
   wait(5s)
   third = open_game()
-  expect reading_of(first) == reading_of(second) and reading_of(third) == reading_of(second)
+  expect game_of(first) == game_of(second) and game_of(third) == game_of(second)
   expect numbers(first, ".cards .count").sum() == 680 and first.is_visible("6 tosses left")
 
-  helpers.toss(first)
+  toss(first)
   second.close()
   third.reload()
-  expect reading_of(third) == reading_of(first) and third.is_visible("5 tosses left")
+  expect game_of(third) == game_of(first) and third.is_visible("5 tosses left")
 }
 
 test "a toss that couldn't be saved isn't given back by the save before it" {
   tab = open_game()
   dig_at(tab, :mesa)
-  helpers.toss(tab)
+  toss(tab)
   tab.set_storage_full(true)
-  helpers.toss(tab)
+  toss(tab)
   tab.reload()
   expect tab.browser_messages() == ["Leave site?"]
   expect_a_fresh_load(tab, "Greenhorn Flat", 550)
@@ -124,12 +121,12 @@ test "a toss that couldn't be saved isn't given back by the save before it" {
 test "once there's room again, the next toss saves the whole load" {
   tab = open_game()
   tab.set_storage_full(true)
-  helpers.toss(tab)
+  toss(tab)
   tab.set_storage_full(false)
-  helpers.toss(tab)
-  before = reading_of(tab)
+  toss(tab)
+  before = game_of(tab)
   tab.reload()
-  expect reading_of(tab) == before and tab.browser_messages().is_empty()
+  expect game_of(tab) == before and tab.browser_messages().is_empty()
 }
 
 type Damage = unreadable | a_grain_short | nine_tosses
@@ -147,7 +144,7 @@ test "a damaged load is dropped for a fresh one at Greenhorn Flat, and the fortu
   tab = open_game()
   tab.store(:local, "fortune", `{"best_pay": [["flat", 900]]}`)
   dig_at(tab, :pass)
-  helpers.toss(tab)
+  toss(tab)
   text = damaged(tab.stored(:local, "load") else panic("nothing was saved"), damage)
   if damage != :unreadable { expect json.parse(text) succeeds }
   tab.store(:local, "load", text)
