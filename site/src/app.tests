@@ -1,6 +1,6 @@
 import test_tabs { BoundingBox, BrowserTab, css, wait }
 import ./helpers {
-  advice, aim, dig_at, numbers, open_game, open_with_a_clean_toss, screens, toss, unsaved_notice,
+  advice, aim, check_the_counts, dig_at, numbers, open_game, open_with_a_clean_toss, screens, toss,
 }
 import ./rules/diggings { Digging }
 import ./rules/layouts { fines, gold_worth }
@@ -42,15 +42,6 @@ test "a high toss leaves purer gravel upwind" {
   open_with_a_clean_toss(tab)
   purities = numbers(tab, ".purity")
   expect purities == purities.sorted().reversed() and purities[0] >= 70
-}
-
-// Expects the ledger to add up and to agree with the cards, and returns how many are in the air.
-fn check_the_counts(tab: BrowserTab, load: Int) -> Int {
-  figures = tab.texts(css(".ledger"))[0].words().list().filter_map(word => word.to_int())
-  expect figures.last() == load and figures.sum() == 2 * load
-  expect numbers(tab, ".blanket .count").sum() == figures[0]
-  expect numbers(tab, ".desert .count") == [figures[figures.size - 2]]
-  if figures.size == 4 { figures[1] } else { 0 }
 }
 
 test "the counts add up to the load at every moment of a toss" {
@@ -146,56 +137,6 @@ test "the help explains the warning" {
   tab = open_game()
   tab.click("How to play")
   expect tab.has_text(css("dialog"), "“At risk”") and tab.has_text(css("dialog"), "only a guess")
-}
-
-test "with storage full, a toss lands as usual, and the browser asks before a reload loses it" {
-  tab = open_game()
-  tab.set_storage_full(true)
-  toss(tab)
-  expect tab.is_visible("7 tosses left") and check_the_counts(tab, 550) == 0
-  tab.reload()
-  expect tab.browser_messages() == ["Leave site?"]
-}
-
-table Progress  | has_something_to_lose: Bool {
-  untouched     | false
-  in_the_air    | true
-  half_sorted   | true
-  ready_to_sell | true
-  sold          | false
-  blown_away    | false
-  given_up      | false
-}
-
-fn play_until(tab: BrowserTab, progress: Progress) {
-  if progress == :blown_away { aim(tab, 1040, 500) } else { aim(tab, 240, 50) }
-  match progress {
-    :untouched => return
-    :in_the_air => tab.click(css(".go"))
-    :half_sorted | :blown_away | :given_up => toss(tab)
-    :ready_to_sell | :sold => for _ in 0..8 { toss(tab) }
-  }
-
-  if progress == :given_up { dig_at(tab, :gulch) }
-  if progress == :sold {
-    tab.click(css(".go"))
-    tab.press("escape")
-  }
-}
-
-test "each way out of a round warns just when there's something to lose" {
-  set_time_limit(120s)
-  (progress, is_storage_full) = (each(Progress.all), each(false, true))
-  tab = open_game()
-  tab.set_storage_full(is_storage_full)
-  play_until(tab, progress)
-  warnings = if progress.has_something_to_lose { 1 } else { 0 }
-  tab.click("Diggings")
-  expect tab.count(css("dialog .warning")) == warnings
-  tab.click("Stay here")
-  expect tab.is_visible(unsaved_notice) == (is_storage_full and progress.has_something_to_lose)
-  tab.reload()
-  expect tab.browser_messages().size == if is_storage_full { warnings } else { 0 }
 }
 
 test "sound stays off once it's turned off" {

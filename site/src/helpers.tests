@@ -98,3 +98,18 @@ pub fn play_eight_tosses(tab: BrowserTab, digging: Digging = Digging.flat) {
     toss(tab)
   }
 }
+
+pub fn expect_a_fresh_load(tab: BrowserTab, title: Str, grains: Int) {
+  expect tab.texts(css("header dd"))[0] == title and tab.is_visible("8 tosses left")
+  expect numbers(tab, ".blanket .count") == [grains, 0, 0, 0, 0, 0]
+  expect aim_of(tab) == "180, 380" and tab.is_visible("Toss blanket 1")
+}
+
+// Expects the ledger to add up and to agree with the cards, and returns how many are in the air.
+pub fn check_the_counts(tab: BrowserTab, load: Int) -> Int {
+  figures = tab.texts(css(".ledger"))[0].words().list().filter_map(word => word.to_int())
+  expect figures.last() == load and figures.sum() == 2 * load
+  expect numbers(tab, ".blanket .count").sum() == figures[0]
+  expect numbers(tab, ".desert .count") == [figures[figures.size - 2]]
+  if figures.size == 4 { figures[1] } else { 0 }
+}

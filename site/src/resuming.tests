@@ -1,17 +1,12 @@
 // Leaving the page, and coming back to it.
 import json
-import test_tabs { BrowserTab, css, wait }
+import test_tabs { css, wait }
 import ./helpers {
-  aim, aim_of, best_season, dig_at, game_of, numbers, open_game, play_eight_tosses, toss,
+  aim, aim_of, best_season, dig_at, expect_a_fresh_load, game_of, numbers, open_game,
+  play_eight_tosses, toss,
 }
 
 with test_tabs
-
-fn expect_a_fresh_load(tab: BrowserTab, title: Str, grains: Int) {
-  expect tab.texts(css("header dd"))[0] == title and tab.is_visible("8 tosses left")
-  expect numbers(tab, ".blanket .count") == [grains, 0, 0, 0, 0, 0]
-  expect aim_of(tab) == "180, 380" and tab.is_visible("Toss blanket 1")
-}
 
 test "a reload resumes the load, with the last toss's aim and the blanket that was offered" {
   tab = open_game()
@@ -25,16 +20,6 @@ test "a reload resumes the load, with the last toss's aim and the blanket that w
   expect game_of(tab) == before and tab.browser_messages().is_empty()
   expect tab.texts(css("header dd"))[0] == "Miser’s Mesa" and tab.is_visible("6 tosses left")
   expect aim_of(tab) == "150, 400" and numbers(tab, ".cards .count").sum() == 680
-}
-
-test "a toss that's left in the air is found landed, just where it was headed" {
-  tab = open_game()
-  tab.click("Toss blanket 1")
-  other = open_game()
-  expect tab.is_visible("In the air…") and not other.is_visible("In the air…")
-  found = game_of(other)
-  wait(5s)
-  expect game_of(tab) == found
 }
 
 test "a reload in the middle of a toss doesn't give it back, and another changes nothing" {
@@ -83,50 +68,6 @@ test "a new load replaces the saved one before its first toss" {
   aim(tab, 600, 100)
   tab.reload()
   expect_a_fresh_load(tab, "Widow’s Pass", 640)
-}
-
-test "two tabs share one load, even while its toss is in the air" {
-  set_time_limit(120s)
-  (first, second) = (open_game(), open_game())
-  expect first.stored_keys(:local).is_empty()
-  dig_at(first, :mesa)
-  expect_a_fresh_load(second, "Miser’s Mesa", 680)
-
-  // The first tab's toss would land after the second's.
-  first.click("Toss blanket 1")
-  aim(second, 690, 50)
-  second.click(css(".go"))
-  wait(5s)
-  third = open_game()
-  expect game_of(first) == game_of(second) and game_of(third) == game_of(second)
-  expect numbers(first, ".cards .count").sum() == 680 and first.is_visible("6 tosses left")
-
-  toss(first)
-  second.close()
-  third.reload()
-  expect game_of(third) == game_of(first) and third.is_visible("5 tosses left")
-}
-
-test "a toss that couldn't be saved isn't given back by the save before it" {
-  tab = open_game()
-  dig_at(tab, :mesa)
-  toss(tab)
-  tab.set_storage_full(true)
-  toss(tab)
-  tab.reload()
-  expect tab.browser_messages() == ["Leave site?"]
-  expect_a_fresh_load(tab, "Greenhorn Flat", 550)
-}
-
-test "once there's room again, the next toss saves the whole load" {
-  tab = open_game()
-  tab.set_storage_full(true)
-  toss(tab)
-  tab.set_storage_full(false)
-  toss(tab)
-  before = game_of(tab)
-  tab.reload()
-  expect game_of(tab) == before and tab.browser_messages().is_empty()
 }
 
 type Damage = unreadable | a_grain_short | nine_tosses

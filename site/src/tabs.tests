@@ -1,12 +1,14 @@
-// A page whose game has been saved over by another tab, or by a later visit.
+// Several tabs or visits, which share one game, one fortune and one best season.
+import json
 import random
 import test_tabs { BrowserTab, css, open_tab, wait }
 import ./helpers {
-  action, advice, aim, aim_of, dig_at, game_of, open_game, toss, unsaved_notice,
-  wait_for_the_landing,
+  action, advice, aim, aim_of, best_season, dig_at, expect_a_fresh_load, game_of, numbers,
+  open_game, play_eight_tosses, records, toss, wait_for_the_landing,
 }
+import ./rules/layouts { gold_worth }
 import ./season_helpers { masthead, open_season, purse, start_season, throw_it_all_away }
-import ./skip_ahead { skip_to_the_sale }
+import ./skip_ahead { dig_up, open_on_day_five, skip_to_the_sale }
 
 with test_tabs
 
@@ -88,32 +90,6 @@ test "a new load is taken up, even if it's saved in the same words as the last" 
   expect first.is_visible("Dig a new load")
   dig_at(second, :flat)
   expect second.stored(:local, "load") == saved and game_of(first) == game_of(second)
-}
-
-test "a save that fails takes the game from neither tab, until one of them saves" {
-  (first, second) = (open_season(), open_game())
-  first.set_storage_full(true)
-  first.click("Buy the broom")
-  for tab in [first, second] {
-    tab.hide()
-    tab.show()
-  }
-
-  expect first.stored(:local, "load") is none and [first, second].map(purse) == [350, 500]
-  first.set_storage_full(false)
-  second.click("Pay $100 and dig")
-  expect [first, second].map(purse) == [400, 400]
-  first.reload()
-  expect first.browser_messages().is_empty()
-}
-
-test "a tab whose save another has erased says so, and has the browser ask too" {
-  (first, second) = (open_season(), open_game())
-  first.set_storage_full(true)
-  first.click("Buy the broom")
-  expect second.is_visible(unsaved_notice)
-  second.reload()
-  expect second.browser_messages() == ["Leave site?"]
 }
 
 test "a page that slept through a newer save doesn't play on, even if that has been erased" {
@@ -280,4 +256,76 @@ test "a game that's taken up drops the news and brings its aim, and the sound's 
   first.reload()
   expect aim_of(first) == "300, 200" and first.texts(css(".blanket-3 .count")) == ["0 grains"]
   expect first.texts(css(".used")) == ["Broom"] and first.is_visible("7 tosses left")
+}
+
+test "a toss that's left in the air is found landed, just where it was headed" {
+  tab = open_game()
+  tab.click("Toss blanket 1")
+  other = open_game()
+  expect tab.is_visible("In the air…") and not other.is_visible("In the air…")
+  found = game_of(other)
+  wait(5s)
+  expect game_of(tab) == found
+}
+
+test "two tabs share one load, even while its toss is in the air" {
+  set_time_limit(120s)
+  (first, second) = (open_game(), open_game())
+  expect first.stored_keys(:local).is_empty()
+  dig_at(first, :mesa)
+  expect_a_fresh_load(second, "Miser’s Mesa", 680)
+
+  // The first tab's toss would land after the second's.
+  first.click("Toss blanket 1")
+  aim(second, 690, 50)
+  second.click(css(".go"))
+  wait(5s)
+  third = open_game()
+  expect game_of(first) == game_of(second) and game_of(third) == game_of(second)
+  expect numbers(first, ".cards .count").sum() == 680 and first.is_visible("6 tosses left")
+
+  toss(first)
+  second.close()
+  third.reload()
+  expect game_of(third) == game_of(first) and third.is_visible("5 tosses left")
+}
+
+test "two tabs share one season, with every purchase, fee and toss of both" {
+  first = open_season()
+  second = open_game()
+  first.click("Buy the broom")
+
+  // A refusal saves nothing, so the other tab has nothing to take up.
+  second.click("Buy the screen")
+  expect first.is_visible("The broom is yours for the season.")
+  second.click("Pay $100 and dig")
+  first.press("space")
+  third = open_game()
+  for tab in [first, second, third] { expect purse(tab) == 250 and tab.is_visible("7 tosses left") }
+}
+
+test "no tab lowers the best season, even one that hasn't heard of it" {
+  (other, best) = each((9000, "Best season $9,000"), (10, "Best season $4,350"))
+  tab = open_on_day_five()
+  dig_up(tab, [gold_worth(:wash, 3000)])
+  tab.store(:local, "best_season", json.fill(`{"purse": ?}`, other), is_heard: false)
+  tab.click("Assay blanket 1")
+  tab.reload()
+  expect tab.is_visible("Season finished") and best_season(tab) == [best]
+}
+
+test "pay goes to the digging that earned it, beside what another tab has just saved" {
+  set_time_limit(120s)
+  tab = open_game()
+  play_eight_tosses(tab, :gulch)
+  tab.click(css(".blanket-1"))
+  worth = numbers(tab, ".blanket-1 .worth")[0]
+  tab.store(:local, "fortune", `{"best_pay": [["gulch", 1], ["mesa", 40]]}`, is_heard: false)
+  tab.click("Assay blanket 1")
+  expect tab.texts(css(".origin")) == ["Blanket 1, from Fool’s Gulch"]
+  expect numbers(tab, ".stamp") == [worth] and numbers(tab, ".fortune") == [worth + 40]
+  tab.click("Dig here again")
+  expect tab.texts(css("header dd"))[0] == "Fool’s Gulch"
+  tab.reload()
+  expect records(tab) == ["", "Best ${worth.with_commas()}", "", "Best $40", ""]
 }

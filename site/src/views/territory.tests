@@ -1,5 +1,5 @@
 import test_tabs { css }
-import ../helpers { aim, dig_at, numbers, open_game, play_eight_tosses, records, toss }
+import ../helpers { aim, dig_at, numbers, open_game, play_eight_tosses, toss }
 
 with test_tabs
 
@@ -14,22 +14,6 @@ test "pay joins the fortune, which outlasts a reload" {
   tab.reload()
   tab.click("Diggings")
   expect tab.texts(css(".digging-flat .record")) == ["Best ${paid}"]
-}
-
-test "pay goes to the digging that earned it, beside what another tab has just saved" {
-  set_time_limit(120s)
-  tab = open_game()
-  play_eight_tosses(tab, :gulch)
-  tab.click(css(".blanket-1"))
-  worth = numbers(tab, ".blanket-1 .worth")[0]
-  tab.store(:local, "fortune", `{"best_pay": [["gulch", 1], ["mesa", 40]]}`, is_heard: false)
-  tab.click("Assay blanket 1")
-  expect tab.texts(css(".origin")) == ["Blanket 1, from Fool’s Gulch"]
-  expect numbers(tab, ".stamp") == [worth] and numbers(tab, ".fortune") == [worth + 40]
-  tab.click("Dig here again")
-  expect tab.texts(css("header dd"))[0] == "Fool’s Gulch"
-  tab.reload()
-  expect records(tab) == ["", "Best ${worth.with_commas()}", "", "Best $40", ""]
 }
 
 test "each digging shows its own terms and record" {
