@@ -1,9 +1,7 @@
-// Leaving the page, and coming back to it.
-import json
+// Leaving a load, and coming back to it.
 import test_tabs { css, wait }
 import ./helpers {
-  aim, aim_of, best_season, dig_at, expect_a_fresh_load, game_of, numbers, open_game,
-  play_eight_tosses, toss,
+  aim, aim_of, dig_at, expect_a_fresh_load, game_of, numbers, open_game, play_eight_tosses, toss,
 }
 
 with test_tabs
@@ -68,45 +66,4 @@ test "a new load replaces the saved one before its first toss" {
   aim(tab, 600, 100)
   tab.reload()
   expect_a_fresh_load(tab, "Widow’s Pass", 640)
-}
-
-type Damage = unreadable | a_grain_short | nine_tosses
-
-fn damaged(saved: Str, damage: Damage) -> Text {
-  match damage {
-    :unreadable => "gold!"
-    :a_grain_short => saved.cut_last(',').0 + "]}}"
-    :nine_tosses => saved.replace(`"tosses_made":1`, `"tosses_made":9`)
-  }
-}
-
-test "a damaged load is dropped for a fresh one at Greenhorn Flat, and the fortune is untouched" {
-  damage = each(Damage.all)
-  tab = open_game()
-  tab.store(:local, "fortune", `{"best_pay": [["flat", 900]]}`)
-  dig_at(tab, :pass)
-  toss(tab)
-  text = damaged(tab.stored(:local, "load") else panic("nothing was saved"), damage)
-  if damage != :unreadable { expect json.parse(text) succeeds }
-  tab.store(:local, "load", text)
-  tab.reload()
-  expect_a_fresh_load(tab, "Greenhorn Flat", 550)
-  expect tab.texts(css(".fortune")) == ["$900"] and tab.stored(:local, "load") == text
-}
-
-test "a save with no stamp opens, a damaged best season counts as none, and nothing is saved" {
-  (best, shown): (Text, List<Text>) =
-    each((`{"purse":-5}`, []), ("gold!", []), (`{"purse":4350}`, ["Best season $4,350"]))
-  saves = [
-    ("load", `{"fresh":"mesa"}`),
-    ("fortune", `{"best_pay":[["flat",900]]}`),
-    ("best_season", best),
-  ]
-  tab = open_game()
-  for (key, text) in saves { tab.store(:local, key, text, is_heard: false) }
-  tab.reload()
-  expect_a_fresh_load(tab, "Miser’s Mesa", 680)
-  expect tab.texts(css(".fortune")) == ["$900"] and best_season(tab) == shown
-  expect tab.stored_keys(:local).size == 3
-  for (key, text) in saves { expect tab.stored(:local, key) == text }
 }

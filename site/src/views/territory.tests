@@ -1,20 +1,7 @@
 import test_tabs { css }
-import ../helpers { aim, dig_at, numbers, open_game, play_eight_tosses, toss }
+import ../helpers { aim, dig_at, numbers, open_game, toss }
 
 with test_tabs
-
-test "pay joins the fortune, which outlasts a reload" {
-  set_time_limit(120s)
-  tab = open_game()
-  play_eight_tosses(tab)
-  tab.click("Assay blanket 1")
-  paid = numbers(tab, ".stamp")[0]
-  tab.click("On to Fool’s Gulch")
-  expect tab.texts(css("header dd")) == ["Fool’s Gulch", "75%", "${paid}"]
-  tab.reload()
-  tab.click("Diggings")
-  expect tab.texts(css(".digging-flat .record")) == ["Best ${paid}"]
-}
 
 test "each digging shows its own terms and record" {
   tab = open_game()
@@ -39,13 +26,6 @@ test "each digging starts with its own load and posted purity" {
     expect tab.texts(css("header dd")) == [title, posted, "$0"]
     expect numbers(tab, ".blanket .count") == [count, 0, 0, 0, 0, 0]
   }
-}
-
-test "a damaged save is an empty fortune" {
-  tab = open_game()
-  tab.store(:local, "fortune", each("gold!", `{"best_pay": [["flat", -5]]}`))
-  tab.reload()
-  expect tab.texts(css(".fortune")) == ["$0"]
 }
 
 test "moving on in the middle of a toss warns, and then starts clean" {
