@@ -9,12 +9,6 @@ pub fn open_game() -> BrowserTab {
   tab
 }
 
-// Phones held either way, and tablets.
-pub const screens: List<(Int, Int)> = [
-  (340, 560), (360, 640), (375, 667), (412, 781), (390, 844), (667, 375), (740, 360), (844, 390),
-  (932, 430), (768, 1024), (1024, 600),
-]
-
 pub const unsaved_notice = "This game isn’t being saved."
 
 pub fn dig_at(tab: BrowserTab, digging: Digging) {

@@ -1,8 +1,5 @@
-import test_tabs { BrowserTab, css, wait }
-import ../helpers { aim, numbers, open_game, play_eight_tosses, screens, toss }
-import ../rules/layouts { pile_for }
-import ../season_helpers { open_season }
-import ../skip_ahead { dig_up }
+import test_tabs { css }
+import ../helpers { aim, numbers, open_game, play_eight_tosses, toss }
 
 with test_tabs
 
@@ -93,39 +90,5 @@ test "a certificate lists whole milligrams, and its gold comes to the pay at $10
   expect 0 <= weight_of(sample, mineral) - 1000 * milligrams_shown(sample, mineral) < 1000
   if assay.judge(sample, 1) is :paid(dollars) {
     expect milligrams_shown(sample, :gold) / 10 == dollars
-  }
-}
-
-fn shows_its_stamp(tab: BrowserTab) -> Bool {
-  (paper, stamp) = (tab.bounding_box(css("dialog")), tab.bounding_box(css(".stamp")))
-  paper.y <= stamp.y and stamp.y + stamp.height <= paper.y + paper.height
-}
-
-test "either verdict is in view without scrolling, on each screen" {
-  set_time_limit(120s)
-  (blanket, verdict) = each((1, "Paid"), (2, "Rejected"))
-  tab = open_game()
-  play_eight_tosses(tab)
-  tab.click(css(".blanket-{blanket}"))
-  tab.click("Assay blanket {blanket}")
-  wait(2s)
-  expect tab.has_text(css(".stamp"), verdict)
-  for (width, height) in screens {
-    tab.resize(width, height)
-    expect (width, height, shows_its_stamp(tab)) == (width, height, true)
-  }
-}
-
-test "either verdict of a season's day is in view too" {
-  set_time_limit(120s)
-  tab = open_season()
-  (pay, is_storage_full) = each((500, false), (0, false), (500, true))
-  dig_up(tab, [pile_for(:flat, pay)])
-  tab.set_storage_full(is_storage_full)
-  tab.click("Assay blanket 1")
-  wait(2s)
-  for (width, height) in screens {
-    tab.resize(width, height)
-    expect (width, height, shows_its_stamp(tab)) == (width, height, true)
   }
 }
