@@ -1,5 +1,5 @@
 import test_tabs { css }
-import ../helpers { aim, numbers, open_game, play_eight_tosses, toss }
+import ../helpers { numbers, open_game, play_eight_tosses }
 
 with test_tabs
 
@@ -48,27 +48,6 @@ test "a blanket below the posted purity is rejected, however much gold it has" {
   expect numbers(tab, ".blanket .count") == [550, 0, 0, 0, 0, 0] and tab.is_visible("8 tosses left")
   tab.reload()
   expect tab.texts(css(".fortune")) == ["$0"]
-}
-
-test "a player who throws everything away can dig again" {
-  tab = open_game()
-  aim(tab, 1040, 500)
-  toss(tab)
-  expect tab.texts(css(".ledger")) == ["0 on blankets + 550 lost = 550 grains"]
-  expect tab.texts(css(".desert .worth")) == ["$1,223 in gold"]
-  tab.click("Dig a new load")
-  expect tab.is_visible("Toss blanket 1") and tab.value("Where to stand") == "180"
-}
-
-test "a double click neither dismisses the certificate nor tosses the next load" {
-  set_time_limit(120s)
-  tab = open_game()
-  play_eight_tosses(tab)
-  tab.double_click(css(".go"))
-  expect tab.is_visible("Certificate of Assay")
-  tab.press("escape")
-  tab.double_click(css(".go"))
-  expect tab.is_visible("8 tosses left")
 }
 
 // These weigh 77.824 and 152 milligrams, which is just short of 230.

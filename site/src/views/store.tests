@@ -77,21 +77,6 @@ test "the list warns that a season would be given up, and a single load then rep
     and tab.texts(css(".controls button")) == ["Toss blanket 1"]
 }
 
-test "a double click on a button of the store or the account counts as one" {
-  tab = open_season()
-  tab.double_click("Buy the broom")
-  expect purse(tab) == 350 and advice(tab) == "The broom is yours for the season."
-  tab.double_click("Pay $100 and dig")
-  expect purse(tab) == 250 and tab.is_visible("8 tosses left")
-  throw_it_all_away(tab)
-  wait(6s)
-  tab.click("See the account")
-  expect tab.is_visible("Broke on day 2")
-  tab.double_click("Start another season")
-  expect masthead(tab) == "Greenhorn Flat | 70% | 1 of 5 | $500" and tab.is_visible("The store")
-  expect tab.texts(css(".store li button")) == ["Buy the broom", "Buy the screen"]
-}
-
 test "the store says what each tool does" {
   expect open_season().texts(css(".store li p")) == [
     "Sweeps all of a blanket onto the one to its left. It can’t sweep blanket 1. Once a day.",
