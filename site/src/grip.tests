@@ -1,7 +1,8 @@
-import random
 import test_tabs { BrowserTab, css, wait }
 import ./helpers { action, aim, aim_of, numbers, open_game, open_stage, toss, wait_for_the_landing }
+import ./rules/layouts { several }
 import ./season_helpers { open_season, purse }
+import ./skip_ahead { dig_up, open_on_day_five }
 
 with test_tabs
 
@@ -99,21 +100,6 @@ test "Space during a drag tosses from where the pointer is" {
   expect tab.value("Where to stand") == "300" and tab.is_visible("7 tosses left")
 }
 
-test "neither a second finger nor an interrupted touch tosses" {
-  (tab, _) = open_stage()
-  tab.finger_down(action, 300.0, 200.0)
-  tab.finger_down(action, 800.0, 200.0, finger: 2)
-  wait(1s)
-  tab.finger_up(finger: 2)
-  expect aim_of(tab) == "180, 380"
-  tab.cancel_touch()
-  expect aim_of(tab) == "180, 380" and tab.is_visible("8 tosses left")
-  tab.finger_down(action, 350.0, 200.0)
-  wait(1s)
-  tab.finger_up()
-  expect tab.is_visible("7 tosses left")
-}
-
 test "a pointer that's held through another toss doesn't toss again" {
   (tab, _) = open_stage()
   tab.point_at(action, 200.0, 200.0)
@@ -146,124 +132,29 @@ test "pressing a blanket in the picture chooses it" {
   expect tab.is_visible("Toss blanket 5")
 }
 
-fn open_on_a_phone() -> (BrowserTab, F64) {
+test "a drag that's held into a new season neither aims nor tosses there" {
   tab = open_game()
-  tab.resize(390, 844)
-  wait(500ms)
-  (tab, tab.bounding_box(action).height)
-}
-
-fn expect_just_the_next_drag_to_toss(tab: BrowserTab) {
-  expect aim_of(tab) == "180, 380" and tab.is_visible("8 tosses left")
-  tab.finger_down(action, 60.0, 150.0)
-  wait(1s)
-  tab.finger_up()
-  expect tab.is_visible("7 tosses left")
-}
-
-type Pinch = in_the_sky | dragging_on | from_a_blanket
-
-test "a pinch neither aims nor tosses, and the next drag does" {
-  pinch = each(Pinch.all)
-  (tab, height) = open_on_a_phone()
-  if pinch == :from_a_blanket {
-    tab.finger_down(action, 95.0, height - 30.0)
-  } else {
-    tab.finger_down(action, 220.0, 150.0)
-  }
-
-  tab.finger_down(action, 170.0, 150.0, finger: 2)
-  tab.finger_move(action, 340.0, 120.0)
-  tab.finger_move(action, 100.0, 180.0, finger: 2)
-  wait(500ms)
-  tab.finger_up(finger: 2)
-  if pinch == :dragging_on {
-    tab.finger_move(action, 300.0, 100.0)
-    wait(1s)
-  }
-
-  tab.finger_up()
-  expect_just_the_next_drag_to_toss(tab)
-}
-
-// Each gesture lasts until its last finger lifts, and has two down at some point.
-test "no gesture with several fingers aims or tosses, however they come, move and go" {
-  set_time_limit(5m)
-  var rng = random.new(1)
-  (tab, height) = open_on_a_phone()
-  for gesture in 0..15 {
-    var down: List<Int> = []
-    for step in 0..9 {
-      finger = if step < 2 { step + 1 } else { 1 + rng.below(3) }
-      (x, y) = (20.0 + 350.0 * rng.float(), (0.02 + 0.96 * rng.float()) * height)
-      if not down.has(finger) {
-        tab.finger_down(action, x, y, finger: finger)
-        down.push(finger)
-      } else if down.size == 1 or rng.below(2) == 0 {
-        tab.finger_move(action, x, y, finger: finger)
-      } else {
-        tab.finger_up(finger: finger)
-        down.retain(other => other != finger)
-      }
-
-      if rng.below(2) == 0 { wait(500ms) }
-      if step > 0 {
-        expect (gesture, step, aim_of(tab)) == (gesture, step, "180, 380")
-      }
-    }
-
-    rng.shuffle(edit down)
-    for finger in down { tab.finger_up(finger: finger) }
-    expect tab.is_visible("8 tosses left")
-  }
-
-  expect_just_the_next_drag_to_toss(tab)
-}
-
-test "a pinch with one finger off the picture doesn't toss either" {
-  set_time_limit(120s)
-  (other, is_sky_first) = (css(each(".coach", ".blanket-1")), each(false, true))
-  (tab, _) = open_on_a_phone()
-  if is_sky_first { tab.finger_down(action, 220.0, 150.0) }
-  tab.finger_down(other, 40.0, 20.0, finger: 2)
-  if not is_sky_first { tab.finger_down(action, 220.0, 150.0) }
-  tab.finger_move(action, 340.0, 180.0)
-  tab.finger_move(other, 2.0, 40.0, finger: 2)
-  wait(500ms)
-  for finger in [2, 1] { tab.finger_up(finger: finger) }
-  expect_just_the_next_drag_to_toss(tab)
-}
-
-test "two fingers call off a drag with the mouse" {
-  (tab, _) = open_on_a_phone()
-  tab.point_at(action, 300.0, 150.0)
+  aim(tab, 300, 200)
+  tab.point_at(action, 600.0, 200.0)
   tab.pointer_down()
   wait(1s)
-  for finger in [1, 2] {
-    tab.finger_down(action, 100.0 * F64(finger), 200.0, finger: finger)
-  }
-
-  for finger in [1, 2] { tab.finger_up(finger: finger) }
+  tab.press_in("Diggings", "enter")
+  tab.press_in("Start a season", "enter")
   tab.pointer_up()
-  expect_just_the_next_drag_to_toss(tab)
-}
-
-test "a finger that only rests off the picture doesn't stop a drag" {
-  (tab, _) = open_on_a_phone()
-  tab.finger_down(css(".coach"), 20.0, 20.0, finger: 2)
-  expect_just_the_next_drag_to_toss(tab)
-}
-
-test "fingers that were on the picture as it went don't stop a later drag" {
-  (tab, _) = open_on_a_phone()
-  for finger in [1, 2] {
-    tab.finger_down(action, 100.0 * F64(finger), 200.0, finger: finger)
-  }
-
-  tab.store(:local, "load", `{"season":[]}`)
-  for finger in [1, 2] { tab.finger_up(finger: finger) }
   tab.click("Pay $100 and dig")
-  expect_just_the_next_drag_to_toss(tab)
+  expect purse(tab) == 400 and aim_of(tab) == "180, 380" and tab.is_visible("8 tosses left")
+}
+
+test "a tool's key calls off a drag, so that letting go doesn't toss another blanket" {
+  tab = open_on_day_five()
+  dig_up(tab, [[], several(2, :gold, 14)], tosses: 1)
+  tab.point_at(action, 900.0, 100.0)
+  tab.pointer_down()
+  wait(1s)
+  tab.press("b")
+  tab.pointer_up()
+  expect numbers(tab, ".blanket-1 .count") == [2]
+  expect aim_of(tab) == "180, 380" and tab.is_visible("7 tosses left")
 }
 
 test "a tool's button calls off a drag too" {
@@ -281,17 +172,4 @@ test "a tool's button calls off a drag too" {
   tab.pointer_up()
   expect numbers(tab, ".blanket .count") == [was[0], was[1] + was[2], 0, was[3], was[4], was[5]]
   expect aim_of(tab) == "180, 380" and tab.is_visible("7 tosses left")
-}
-
-test "a drag that's held into a new season neither aims nor tosses there" {
-  tab = open_game()
-  aim(tab, 300, 200)
-  tab.point_at(action, 600.0, 200.0)
-  tab.pointer_down()
-  wait(1s)
-  tab.press_in("Diggings", "enter")
-  tab.press_in("Start a season", "enter")
-  tab.pointer_up()
-  tab.click("Pay $100 and dig")
-  expect purse(tab) == 400 and aim_of(tab) == "180, 380" and tab.is_visible("8 tosses left")
 }

@@ -1,6 +1,6 @@
 // Using a season's tools.
 import test_tabs { BrowserTab, css, wait }
-import ../helpers { action, advice, aim, aim_of, best_season, game_of, numbers, open_game, toss }
+import ../helpers { advice, aim, aim_of, best_season, game_of, numbers, open_game, toss }
 import ../rules/layouts { fines, lumpy_gold, several }
 import ../season_helpers { open_season, purse }
 import ../skip_ahead { dig_up, earn, open_on_day_five }
@@ -108,17 +108,6 @@ test "a tool waits for the toss to land, and its save keeps that toss's aim" {
   for key in ["4", "b"] { tab.press(key) }
   tab.reload()
   expect counts(tab)[4] == 0 and aim_of(tab) == "200, 400"
-}
-
-test "a tool's key calls off a drag, so that letting go doesn't toss another blanket" {
-  tab = open_on_day_five()
-  dig_up(tab, [[], several(2, :gold, 14)], tosses: 1)
-  tab.point_at(action, 900.0, 100.0)
-  tab.pointer_down()
-  wait(1s)
-  tab.press("b")
-  tab.pointer_up()
-  expect counts(tab)[1] == 2 and aim_of(tab) == "180, 380" and tab.is_visible("7 tosses left")
 }
 
 test "the tools' keys do nothing to a single load" {
