@@ -1,5 +1,7 @@
 import test_tabs { BrowserTab, css, wait }
-import ./helpers { action, aim, aim_of, numbers, open_game, open_stage, toss, wait_for_the_landing }
+import ./helpers {
+  action, advice, aim, aim_of, numbers, open_game, open_stage, toss, wait_for_the_landing,
+}
 import ./rules/layouts { several }
 import ./season_helpers { open_season, purse }
 import ./skip_ahead { dig_up, open_on_day_five }
@@ -29,21 +31,12 @@ test "a quick tap only moves the aim" {
   expect tab.value("Where to stand") == "600" and tab.is_visible("8 tosses left")
 }
 
-test "sliding down to the blankets calls off the toss" {
-  (tab, stage) = open_stage()
-  tab.point_at(action, 300.0, 200.0)
-  tab.pointer_down()
-  wait(1s)
-  tab.point_at(action, 300.0, stage.row_top() + 20.0)
-  tab.pointer_up()
-  expect tab.is_visible("8 tosses left")
-}
-
 test "sliding down to the blankets puts the aim back, and so does Escape" {
   (tab, stage) = open_stage()
   tab.point_at(action, 150.0, 200.0)
   tab.pointer_down()
   wait(1s)
+  expect advice(tab).starts_with("Let go to toss")
   tab.point_at(action, 150.0, stage.row_top() + 20.0)
   tab.pointer_up()
   expect aim_of(tab) == "180, 380" and tab.is_visible("8 tosses left")

@@ -1,5 +1,5 @@
 import test_tabs { css, wait }
-import ./helpers { action, aim_of, dig_at, game_of, open_game, open_stage, toss }
+import ./helpers { aim_of, dig_at, game_of, open_game, toss }
 import ./skip_ahead { open_on_day_five }
 
 with test_tabs
@@ -47,17 +47,6 @@ test "a digit overrules the card that was clicked before it" {
   tab.press("3")
   tab.press("space")
   expect tab.is_visible("6 tosses left") and tab.texts(css(".blanket-3 .count")) == ["0 grains"]
-}
-
-test "Escape calls off a toss that's being aimed by hand" {
-  (tab, _) = open_stage()
-  tab.point_at(action, 300.0, 200.0)
-  tab.pointer_down()
-  wait(1s)
-  expect tab.has_text(css(".coach"), "Let go to toss")
-  tab.press("escape")
-  tab.pointer_up()
-  expect tab.is_visible("8 tosses left")
 }
 
 test "Space tosses straight after a digging is chosen" {

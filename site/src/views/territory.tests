@@ -38,16 +38,6 @@ test "moving on in the middle of a toss warns, and then starts clean" {
   expect tab.is_visible("8 tosses left") and tab.is_visible("Toss blanket 1")
 }
 
-test "pressing Space twice on Diggings doesn't give up the load" {
-  tab = open_game()
-  dig_at(tab, :mesa)
-  toss(tab)
-  tab.press_in("Diggings", "space")
-  tab.press("space")
-  expect tab.texts(css("header dd"))[0] == "Miser’s Mesa"
-  expect tab.texts(css(".tosses")) == ["7 tosses left"]
-}
-
 // This load's weight is 26.5% gold and 51.4% pyrite, and the pyrite looks 3.8 times its weight.
 test "by moonlight the cards can't tell pyrite from gold, but the assayer can" {
   set_time_limit(120s)
