@@ -107,3 +107,15 @@ pub fn check_the_counts(tab: BrowserTab, load: Int) -> Int {
   expect numbers(tab, ".desert .count") == [figures[figures.size - 2]]
   if figures.size == 4 { figures[1] } else { 0 }
 }
+
+// What each card says of its blanket, as in "2 At risk".
+pub fn marks(tab: BrowserTab) -> List<Text> {
+  var found = List<Text>()
+  for i, card in tab.texts(css(".blanket")) {
+    for mark in ["Passes", "At risk"] {
+      if card.contains(mark) { found.push("{i + 1} {mark}") }
+    }
+  }
+
+  found
+}

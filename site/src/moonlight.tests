@@ -1,10 +1,13 @@
-// What the page may show at Moonlight Wash before the assay.
+// What the page may say at Moonlight Wash before the assay. The picture's pixels are read in
+// views/stage.tests.
 import test_tabs { BrowserTab, css }
-import ./helpers { aim, dig_at, numbers, open_game, open_with_a_clean_toss, records, toss }
+import ./helpers {
+  advice, aim, dig_at, marks, numbers, open_game, open_with_a_clean_toss, records, toss,
+}
 import ./rules/diggings { Digging }
 import ./rules/grains { Grain, Mineral }
-import ./rules/layouts { several }
-import ./skip_ahead { dig_up, open_on_day_five }
+import ./rules/layouts { gold, pyrite, several }
+import ./skip_ahead { dig_up, open_on_day_five, resume_load }
 
 with test_tabs
 
@@ -144,4 +147,33 @@ test "at each digging, the legend names each mineral once, beside the shape that
       expect entries.size == 1 and entries == tab.texts(css(".specimen-{look.name}"))
     }
   }
+}
+
+// This load's weight is 26.5% gold and 51.4% pyrite, and the pyrite looks 3.8 times its weight.
+test "by moonlight the cards can't tell pyrite from gold, but the assayer can" {
+  set_time_limit(120s)
+  tab = open_game()
+  dig_at(tab, :wash)
+  expect tab.texts(css(".purity")) == ["90% glitter"]
+  expect tab.texts(css(".worth")) == ["Averages 2.9 mm"]
+  aim(tab, 240, 50)
+  for _ in 0..8 {
+    tab.click(css(".blanket-1"))
+    toss(tab)
+  }
+
+  tab.click(css(".blanket-1"))
+  tab.click("Assay blanket 1")
+  expect tab.is_visible("Rejected") and 24 <= numbers(tab, ".fineness strong")[0] <= 30
+}
+
+test "moonlight hides the warning that the same piles get by day" {
+  piles: List<List<Grain>> = [[], gold(4), [], pyrite(3) + several(3, :dust, 40)]
+  tab = open_game()
+  resume_load(tab, piles, digging: :mesa)
+  expect marks(tab) == ["2 At risk"]
+  expect advice(tab) == "This toss may spoil blanket 2, which would fetch $60 now."
+  resume_load(tab, piles, digging: :wash)
+  expect tab.is_visible("Toss blanket 4") and marks(tab).is_empty()
+  expect advice(tab).starts_with("Real gold is small")
 }

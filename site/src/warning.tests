@@ -1,8 +1,8 @@
 // The warning before a toss that may spoil a good blanket.
-import test_tabs { BrowserTab, css, wait }
-import ./helpers { action, advice, aim, aim_of, open_game, open_stage }
+import test_tabs { css, wait }
+import ./helpers { action, advice, aim, aim_of, marks, open_game, open_stage }
 import ./rules/grains { Grain }
-import ./rules/layouts { gold, pyrite, several }
+import ./rules/layouts { gold, pyrite }
 import ./season_helpers { open_season }
 import ./skip_ahead { dig_up, resume_load }
 
@@ -14,18 +14,6 @@ const usual_advice =
   "Blanket 2 would fetch $60. Toss another so that its gold lands there and its pyrite flies past."
 
 const gold_and_pyrite: List<List<Grain>> = [[], gold(4), [], pyrite(7)]
-
-// What each card says of its blanket, as in "2 At risk".
-fn marks(tab: BrowserTab) -> List<Text> {
-  var found = List<Text>()
-  for i, card in tab.texts(css(".blanket")) {
-    for mark in ["Passes", "At risk"] {
-      if card.contains(mark) { found.push("{i + 1} {mark}") }
-    }
-  }
-
-  found
-}
 
 test "the card and the advice warn of a blanket at risk, and follow the aim and the choice" {
   tab = open_game()
@@ -141,14 +129,4 @@ test "a tool's news stays, with the warning after it" {
   aim(tab, 385, 50)
   tab.press("b")
   expect advice(tab) == "The broom works once a day, and you’ve used it. {warning}"
-}
-
-test "moonlight hides the warning that the same piles get by day" {
-  piles: List<List<Grain>> = [[], gold(4), [], pyrite(3) + several(3, :dust, 40)]
-  tab = open_game()
-  resume_load(tab, piles, digging: :mesa)
-  expect marks(tab) == ["2 At risk"] and advice(tab) == warning
-  resume_load(tab, piles, digging: :wash)
-  expect tab.is_visible("Toss blanket 4") and marks(tab).is_empty()
-  expect advice(tab).starts_with("Real gold is small")
 }

@@ -1,5 +1,5 @@
 import test_tabs { css }
-import ../helpers { aim, dig_at, numbers, open_game, toss }
+import ../helpers { dig_at, numbers, open_game }
 
 with test_tabs
 
@@ -36,22 +36,4 @@ test "moving on in the middle of a toss warns, and then starts clean" {
   tab.click(css(".digging-gulch"))
   expect tab.texts(css(".ledger")) == ["600 on blankets + 0 lost = 600 grains"]
   expect tab.is_visible("8 tosses left") and tab.is_visible("Toss blanket 1")
-}
-
-// This load's weight is 26.5% gold and 51.4% pyrite, and the pyrite looks 3.8 times its weight.
-test "by moonlight the cards can't tell pyrite from gold, but the assayer can" {
-  set_time_limit(120s)
-  tab = open_game()
-  dig_at(tab, :wash)
-  expect tab.texts(css(".purity")) == ["90% glitter"]
-  expect tab.texts(css(".worth")) == ["Averages 2.9 mm"]
-  aim(tab, 240, 50)
-  for _ in 0..8 {
-    tab.click(css(".blanket-1"))
-    toss(tab)
-  }
-
-  tab.click(css(".blanket-1"))
-  tab.click("Assay blanket 1")
-  expect tab.is_visible("Rejected") and 24 <= numbers(tab, ".fineness strong")[0] <= 30
 }
