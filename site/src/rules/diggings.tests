@@ -32,6 +32,21 @@ test "at Greenhorn Flat, the opening aim leaves blanket 1 pure enough in most to
   expect passes >= 165
 }
 
+// A landing point only grows with the wind, the tumble and the scatter, so their extremes will do.
+test "whatever the luck, README.md's example keeps some gold, and its low tosses miss blanket 1" {
+  weather = Digging.flat.weather()
+  speed = wind.to_wind_speed(weather.usual * (1.0 + each(-1.0, 1.0) * weather.gustiness))
+  luck = each(Luck { tumble: 50, scatter: -60 }, Luck { tumble: 150, scatter: 60 })
+  nugget = Digging.flat.load().max_by(heft) else panic("the load is empty")
+  expect field.place_at(flight.landing(nugget, flight.opening_aim, speed, luck)) is :blanket(_)
+
+  // Nobody finds the very middle of a slider.
+  aim = Aim { stand: each(450, 550, 650), height: 50 }
+  for grain in Digging.flat.load() {
+    expect field.place_at(flight.landing(grain, aim, speed, luck)) is :blanket(2..=6)
+  }
+}
+
 // A search found these for one run of luck. Each toss is a blanket, a stand and a height.
 fn good_tosses(digging: Digging) -> List<(Int, Int, Int)> {
   match digging {
